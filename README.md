@@ -1,0 +1,2 @@
+# readings
+A Stet package that finds Chinese or Japanese text by the sounds that someone types. SPEC.md says what it's for.
