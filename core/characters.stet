@@ -1,0 +1,79 @@
+// Splits text into the characters that a person sees, and says which of them count as the same.
+// Items, queries and readings all go through here, so they always agree.
+import unicode
+
+// What a character is compared by. Nearly every key is one code point, and needs no allocation.
+pub type Key = single(Char) | cluster(Frozen<Text>)
+
+pub type Role =
+  | letter       // has to be typed
+  | punctuation  // may be left out of a query
+  | separator    // may be left out of a query, or added to one between two characters
+
+// `end` is a byte offset in the text that the character came from.
+pub data Character { key: Key, role: Role, end: Size }
+
+pub fn split(text: Str) -> List<Character> {
+  var characters = List<Character>(), end = 0
+  for grapheme in unicode.graphemes(text) {
+    end += grapheme.size
+    characters.push(Character { key: key_of(grapheme), role: role_of(first_char(grapheme)), end })
+  }
+
+  characters
+}
+
+pub fn keys(text: Str) -> List<Key> { unicode.graphemes(text).map(key_of) }
+
+// Returns the byte offset that follows the first `count` characters.
+pub fn offset_after(characters: [Character], count: Size) -> Size {
+  if count == 0 { 0 } else { characters[count - 1].end }
+}
+
+fn role_of(first: Char) -> Role {
+  if first.is_space() or first is '\'' | '’' | '＇' | '-' | '－' { return :separator }
+
+  // Unicode calls the long vowel mark a letter, but people type ラーメン as "ramen".
+  is_silent =
+    first == 'ー' or unicode.is_punctuation_or_symbol(first) or unicode.is_default_ignorable(first)
+
+  if is_silent { :punctuation } else { :letter }
+}
+
+fn key_of(grapheme: Str) -> Key {
+  // ASCII and the common Han characters are most of any input, and have no other forms.
+  first = first_char(grapheme)
+  if first.utf8_size() == grapheme.size and first is '\0'..='\u{7f}' | '\u{4e00}'..='\u{9fff}' {
+    return :single(first.lower_ascii())
+  }
+
+  folded = fold(grapheme)
+  if folded.char_count() == 1 { :single(first_char(folded)) } else { :cluster(Frozen.of(folded)) }
+}
+
+// Drops the differences that plain keystrokes don't show: case, width, accents on Latin letters,
+// variation selectors, and katakana against hiragana. Other marks stay, so か isn't が.
+fn fold(grapheme: Str) -> Text {
+  parts = unicode.nfkd(grapheme)
+  is_latin = first_char(parts) is 'a'..='z' | 'A'..='Z'
+  var folded = ""
+  for part in parts.chars {
+    is_accent = is_latin and part is '\u{300}'..='\u{36f}'
+    if folded.is_empty() or not (is_accent or unicode.is_default_ignorable(part)) {
+      folded.push_char(to_hiragana(unicode.fold_char(part)))
+    }
+  }
+
+  unicode.nfc(folded)
+}
+
+fn to_hiragana(kana: Char) -> Char {
+  if kana is not 'ァ'..='ヶ' { return kana }
+  Char.of(u32(Int(kana) - Int('ァ') + Int('ぁ')))
+    else panic("each of these katakana has a hiragana")
+}
+
+fn first_char(grapheme: Str) -> Char {
+  (first, _) = grapheme.decode_char(0) else panic("a grapheme is never empty")
+  first
+}
