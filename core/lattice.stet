@@ -1,0 +1,31 @@
+// A text with all the readings that can start at each of its characters. Every way to read the text
+// is a path through these, so the combinations never have to be listed.
+import ./characters { Character, Key }
+
+// 0 is for a reading that's always used, and 100 for one that almost never is.
+pub type Rarity = Int where 0 <= it <= 100
+
+// One way to type a run of characters. `length` is how many of them it stands for.
+pub data Reading { keys: List<Key>, length: Size, rarity: Rarity }
+  where keys.size > 0 and length > 0
+
+// Readings are shared with the table, since a large collection has the same ones many times over.
+pub data Placed { start: Size, reading: Frozen<Reading> }
+
+pub type Lattice {
+  pub readonly characters: List<Character>,
+  // The readings that start at character i are readings[bounds[i]..bounds[i + 1]].
+  readings: List<Frozen<Reading>>,
+  bounds: List<Size>,
+}
+
+pub fn Lattice.new(take characters: List<Character>, take placed: List<Placed>) -> Lattice {
+  placed.sort_by(each => each.start)
+  bounds: List<Size> =
+    List.filled_by(characters.size + 1, i => placed.partition_point(each => each.start < i))
+  Lattice { characters, readings: placed.map(each => each.reading), bounds }
+}
+
+pub fn Lattice.readings_at(self, start: Size) -> [Frozen<Reading>] {
+  @readings[@bounds[start]..@bounds[start + 1]]
+}
