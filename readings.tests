@@ -1,0 +1,97 @@
+const entries: List<(Text, Text, Commonness)> = [
+  ("北", "běi", 100),
+  ("京", "jīng", 100),
+  ("大", "dà", 100),
+  ("学", "xué", 100),
+  ("西", "xī", 100),
+  ("安", "ān", 90),
+  ("先", "xiān", 100),
+  ("阿", "ā", 100),
+  ("银", "yín", 100),
+  ("行", "xíng", 80),
+  ("行", "háng", 20),
+  ("银行", "yín háng", 100),
+  ("杭", "háng", 100),
+  ("葛", "gě", 100),
+  ("今", "ima", 50),
+  ("日", "hi", 50),
+  ("今日", "kyou", 90),
+  ("今日", "きょう", 90),
+  ("の", "no", 100),
+  ("ら", "ra", 100),
+  ("め", "me", 100),
+  ("ん", "n", 100),
+]
+
+fn item(text: Str) -> Item {
+  var table = Table.new()
+  for (word, reading, commonness) in entries { table.add(word, reading, commonness) }
+  Item.new(table, text)
+}
+
+fn shown(text: Str, query: Str) -> Text? {
+  prepared = item(text)
+  prepared.marked(try prepared.find(query))
+}
+
+test "full readings, initials and characters can be mixed" {
+  query =
+    each("beijingdaxue", "bjdx", "bejindx", "北jing大x", "北京大学", "BeiJing ＤＸ", "běijīngdx")
+  expect shown("北京大学", query) == "[北京大学]"
+}
+
+test "a match can be anywhere in the text, but has no holes" {
+  expect shown("北京大学", "jingda") == "北[京大]学"
+  expect shown("北京大学", each("beida", "jingbei", "eijing", "beijingg")) is none
+}
+
+test "a word is typed as a whole, or a character at a time" {
+  query = each("kyouno", "kno", "きょうの", "キョウノ", "imahino", "今hin")
+  expect shown("今日の", query) == "[今日の]"
+  expect shown("今の", "kyouno") is none
+}
+
+test "spaces and punctuation in the text needn't be typed" {
+  expect shown("《北京·大学》", "bjdx") == "《[北京]·[大学]》"
+  expect shown("《北京·大学》", "《bj·d") == "[《北京·大]学》"
+  expect shown("ラーメン", "ramen") == "[ラ]ー[メン]"
+  expect shown("Café 北京", "cafebj") == "[Café] [北京]"
+}
+
+test "a separator in the query can only come between characters" {
+  expect shown("西安", each("xian", "xi'an", "xi an", " xi-an ")) == "[西安]"
+  expect shown("先", "xi'an") is none
+}
+
+test "the pieces say what each part of the query stands for" {
+  expect item("老北京大学").find("bei j大")?.pieces == some([
+    Piece { kind: :full, query: Span { start: 0, end: 3 }, text: Span { start: 3, end: 6 } },
+    Piece { kind: :separator, query: Span { start: 3, end: 4 }, text: Span { start: 6, end: 6 } },
+    Piece { kind: :shortened, query: Span { start: 4, end: 5 }, text: Span { start: 6, end: 9 } },
+    Piece { kind: :itself, query: Span { start: 5, end: 8 }, text: Span { start: 9, end: 12 } },
+  ])
+}
+
+test "a highlight takes all of a character or none of it" {
+  expect shown("葛\u{e0100}西", each("ge", "葛")) == "[葛\u{e0100}]西"
+  expect shown("cafe\u{301}s", "cafe") == "[cafe\u{301}]s"
+  expect shown("👨‍👩‍👧", "👩") is none
+  expect shown("🇯🇵🇪🇸", "🇵🇪") is none
+  expect shown("か\u{3099}", "か") is none
+}
+
+test "an empty query matches any text, and highlights nothing" {
+  text = each("", "北京")
+  expect shown(text, each("", " ")) == text
+}
+
+test "any text is found by its own characters" (text: Text) {
+  expect shown(text, text) == if text.is_empty() { "" } else { "[{text}]" }
+}
+
+test "a full reading beats initials that spell out a commoner character" {
+  text = item("安阿")
+  expect text.find("an") is some(full)
+    and text.find("a") is some(initial)
+    and full.score.beats(initial.score)
+}
