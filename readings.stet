@@ -3,7 +3,8 @@
 //
 //     var table = readings.Table.new()
 //     table.add("北京", "bei jing")
-//     found = readings.Item.new(table, "老北京").find("bj")
+//     items = titles.map(title => readings.Item.new(table, title))
+//     for hit in readings.search(items, "bj") { Console.print(items[hit.index].marked(hit.found)) }
 
 pub module
 
@@ -32,6 +33,23 @@ pub data Match {
   pieces: List<Piece>,
   // The matched parts of the item's text, in order, with neighbors joined.
   highlights: List<Span>,
+}
+
+// `index` is the item's position in the list that was searched.
+pub data Hit { index: Size, found: Match }
+
+// Returns the items that match, best first, or only the best `limit` of them. Items with equal
+// scores stay in their order.
+pub fn search(items: [Item], query: Str, limit: Size? = none) -> List<Hit> {
+  symbols = characters.split(query)
+  var hits = List<Hit>()
+  for index, item in items {
+    if item.find_symbols(symbols) is some(found) { hits.push(Hit { index, found }) }
+  }
+
+  hits.sort_with((a, b) => a.found.score.beats(b.found.score))
+  if limit is some(count) { hits.truncate(count) }
+  hits
 }
 
 // Looks up the text's readings. Entries that are added to the table later don't affect the item.

@@ -95,3 +95,33 @@ test "a full reading beats initials that spell out a commoner character" {
     and text.find("a") is some(initial)
     and full.score.beats(initial.score)
 }
+
+fn ranked(texts: [Text], query: Str, limit: Size? = none) -> Text {
+  items = texts.map(text => item(text))
+  search(items, query, limit).map(hit => items[hit.index].marked(hit.found)).join(" ")
+}
+
+test "a more complete match comes first, even if its reading is rarer" {
+  expect ranked(["先", "北京", "西安"], "xi") == "[西]安 [先]"
+  expect ranked(["阿の", "安"], "an") == "[安] [阿の]"
+}
+
+test "a commoner reading comes first, and a word can make a rare one common" {
+  expect ranked(["行", "北京银行", "杭州"], "hang") == "[杭]州 北京银[行] [行]"
+}
+
+test "then come the items with less left over, and those that match earlier" {
+  expect ranked(["北京大学", "老北京", "北京人", "北京"], "bj")
+    == "[北京] [北京]人 老[北京] [北京]大学"
+}
+
+test "items that tie stay in their order" {
+  expect ranked(["北3", "北1", "北2"], "bei") == "[北]3 [北]1 [北]2"
+}
+
+test "a limit keeps the best" {
+  expect ranked(["北京大学", "北3", "北1", "北"], "b", 2) == "[北] [北]3"
+  expect ranked(["北"], "b", 0) == ""
+  expect ranked(["北"], "b", 9) == "[北]"
+  expect ranked([], "b") == ""
+}
