@@ -14,11 +14,14 @@ import ./core/pieces
 import ./core/routes
 import ./core/scores
 import ./core/steps
+import ./core/table_lines
 import ./core/tables
 
 pub type Table = tables.Table
 pub type Commonness = tables.Commonness
 pub type EntryError = tables.EntryError
+pub type LineError = table_lines.LineError
+pub type LineProblem = table_lines.LineProblem
 pub type Score = scores.Score
 pub type Piece = pieces.Piece
 pub type Kind = steps.Kind
@@ -37,6 +40,13 @@ pub data Match {
 
 // `index` is the item's position in the list that was searched.
 pub data Hit { index: Size, found: Match }
+
+// Reads a table with an entry on each line: a word, its reading as for `Table.add`, and perhaps its
+// commonness. A field that starts with # begins a comment.
+//
+//     行    hang 20%
+//     银行  yin hang   # 100% if it's left out
+pub fn parse_table(text: Str) -> Table fails LineError { table_lines.parse(text) }
 
 // Returns the items that match, best first, or only the best `limit` of them. Items with equal
 // scores stay in their order.

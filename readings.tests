@@ -1,33 +1,29 @@
-const entries: List<(Text, Text, Commonness)> = [
-  ("北", "běi", 100),
-  ("京", "jīng", 100),
-  ("大", "dà", 100),
-  ("学", "xué", 100),
-  ("西", "xī", 100),
-  ("安", "ān", 90),
-  ("先", "xiān", 100),
-  ("阿", "ā", 100),
-  ("银", "yín", 100),
-  ("行", "xíng", 80),
-  ("行", "háng", 20),
-  ("银行", "yín háng", 100),
-  ("杭", "háng", 100),
-  ("葛", "gě", 100),
-  ("今", "ima", 50),
-  ("日", "hi", 50),
-  ("今日", "kyou", 90),
-  ("今日", "きょう", 90),
-  ("の", "no", 100),
-  ("ら", "ra", 100),
-  ("め", "me", 100),
-  ("ん", "n", 100),
-]
+const entries = """
+  北 běi
+  京 jīng
+  大 dà
+  学 xué
+  西 xī
+  安 ān 90%
+  先 xiān
+  阿 ā
+  银 yín
+  行 xíng 80%
+  行 háng 20%
+  银行 yín háng
+  杭 háng
+  葛 gě
+  今 ima 50%
+  日 hi 50%
+  今日 kyou 90%
+  今日 きょう 90%
+  の no
+  ら ra
+  め me
+  ん n
+  """
 
-fn item(text: Str) -> Item {
-  var table = Table.new()
-  for (word, reading, commonness) in entries { table.add(word, reading, commonness) }
-  Item.new(table, text)
-}
+fn item(text: Str) -> Item { Item.new(parse_table(entries), text) }
 
 fn shown(text: Str, query: Str) -> Text? {
   prepared = item(text)

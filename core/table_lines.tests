@@ -1,0 +1,34 @@
+test "each line is added as an entry" {
+  var expected = Table.new()
+  expected.add("行", "háng", 20)
+  expected.add("银行", "yin hang")
+  expected.add("今日|は", "kyou wa", 0)
+  expected.add("C#", "csharp")
+  expected.add("1%", "yi")
+  lines = "\u{feff}行\tháng\t20%\r\n\n# Words\n银行\u{3000}yin hang # a bank\n今日|は kyou wa 0%\n"
+  expect parse(lines + "C# csharp\n1% yi") == expected
+}
+
+test "a bad line is reported by its number" {
+  percent = each("101%", "-1%", "0.5%", "%", "99999999999999999999%")
+  expect parse("北 bei\n\n行 hang {percent}") fails LineError { line: 3, problem: :bad_commonness }
+  expect parse(each("北", "北 20%")) fails LineError {
+    line: 1,
+    problem: :bad_entry(:empty_reading),
+  }
+}
+
+test "an error says what's wrong" {
+  message = {
+    _ = parse("北京 bei jing 20")
+    ""
+  } catch error {
+    "{error}"
+  }
+
+  expect message == "line 1: the word has 2 parts, but its reading has 3 syllables"
+}
+
+test "no text makes the parser panic" (fields: List<Text>) {
+  _ = parse(fields.join(" ")) catch _ { return }
+}
