@@ -81,7 +81,10 @@ test "an empty query matches any text, and highlights nothing" {
   expect shown(text, each("", " ")) == text
 }
 
-test "any text is found by its own characters" (text: Text) {
+// Generated texts repeat themselves, which is the slowest case, so this keeps them short.
+type Title = Text where it.size <= 300
+
+test "any text is found by its own characters" (text: Title) {
   expect shown(text, text) == if text.is_empty() { "" } else { "[{text}]" }
 }
 

@@ -1,0 +1,203 @@
+// Compares the package with a model that does list every way to type a text. The alphabet is tiny,
+// so that readings, words and characters are forever being mistaken for each other.
+import random { Rng }
+import readings { Item, Kind, Match, Table }
+
+// Each is one character. The flag and the last letter have two code points.
+const letters: List<Text> = ["a", "b", "甲", "乙", "丙\u{20dd}"]
+const optional: List<Text> = [" ", "·", "🇯🇵"]
+
+data Part { characters: List<Text>, syllable: List<Text> }
+data Entry { parts: List<Part>, commonness: readings.Commonness }
+data World { entries: List<Entry>, text: List<Text> }
+
+// One way to type the `length` characters at some place in the text.
+data Way { kind: Kind, symbols: List<Text>, length: Int, rarity: Int }
+
+// Minus the complete symbols, then rarity, unmatched and leading characters. Less is better.
+type Cost = (Int, Int, Int, Int)
+
+fn some_of(edit rng: Rng, choices: [Text], least: Int, most: Int) -> List<Text> {
+  List.filled_by(least + rng.below(most - least + 1), _ => choices[rng.below(choices.size)])
+}
+
+fn random_world(edit rng: Rng) -> World {
+  var world = World { entries: [], text: some_of(edit rng, letters + optional, 0, 3) }
+  for _ in 0..8 {
+    parts = List.filled_by(1 + rng.below(2), _ => Part {
+      characters: some_of(edit rng, letters, 1, 2),
+      syllable: some_of(edit rng, letters[..2], 1, 3),
+    })
+
+    if rng.below(4) == 0 and world.text.size < 6 {
+      world.text += parts.flat_map(part => part.characters) + some_of(edit rng, optional, 0, 1)
+    }
+
+    world.entries.push(Entry { parts, commonness: 50 * rng.below(3) })
+  }
+
+  world
+}
+
+fn World.item(self) -> Item {
+  var table = Table.new()
+  for entry in @entries {
+    word = entry.parts.map(part => part.characters.join("")).join("|")
+    table.add(word, entry.parts.map(part => part.syllable.join("")).join(" "), entry.commonness)
+  }
+
+  Item.new(table, @text.join(""))
+}
+
+fn World.ways(self, at: Int) -> List<Way> {
+  if at == @text.size { return [] }
+  var ways: List<Way> = [Way { kind: :itself, symbols: [@text[at]], length: 1, rarity: 0 }]
+  for entry in @entries {
+    word = entry.parts.flat_map(part => part.characters)
+    for i, part in entry.parts {
+      word_start = at - entry.parts[..i].sum(earlier => earlier.characters.size)
+      if word_start < 0 or @text[word_start..].first_items(word.size) != word { continue }
+      for size in 1..=part.syllable.size {
+        ways.push(Way {
+          kind: if size == part.syllable.size { :full } else { :shortened },
+          symbols: part.syllable[..size],
+          length: part.characters.size,
+          rarity: 100 - entry.commonness,
+        })
+      }
+    }
+  }
+
+  ways
+}
+
+// Lists the cost of every way to finish a match that has reached `at`.
+fn World.costs(self, at: Int, query: [Text], cost: Cost, has_begun: Bool) -> List<Cost> {
+  if query.is_empty() { return [cost] }
+  var costs = List<Cost>()
+  if query[0] == " " {
+    costs += @costs(at, query[1..], (cost.0 - 1, cost.1, cost.2, cost.3), true)
+  }
+
+  if has_begun and at < @text.size and optional.has(@text[at]) {
+    costs += @costs(at + 1, query, cost, true)
+  }
+
+  for way in @ways(at) {
+    if query.first_items(way.symbols.size) != way.symbols { continue }
+    complete = if way.kind == :shortened { 0 } else { way.symbols.size }
+    next = (cost.0 - complete, cost.1 + way.rarity, cost.2 - way.length, cost.3)
+    costs += @costs(at + way.length, query[way.symbols.size..], next, true)
+  }
+
+  costs
+}
+
+// Types a stretch of the text in a random mixture of the allowed ways.
+fn World.random_ways(self, edit rng: Rng, is_allowed: fn(Way) -> Bool) -> List<Way> {
+  var chosen = List<Way>(), at = rng.below(@text.size / 2 + 1)
+  while at < @text.size and rng.below(8) > 0 {
+    ways = @ways(at).filter(is_allowed)
+    way = ways[rng.below(ways.size)]
+    if not optional.has(@text[at]) or rng.chance(0.5) { chosen.push(way) }
+    at += way.length
+  }
+
+  chosen
+}
+
+// Returns how many characters come before a byte offset, which mustn't be inside one.
+fn count_before(characters: [Text], offset: Int) -> Int {
+  for count in 0..=characters.size {
+    if characters[..count].join("").size == offset { return count }
+  }
+
+  panic("an offset cuts through a character")
+}
+
+fn World.check_pieces(self, query: [Text], found: Match) {
+  var typed = 0, at = found.score.leading, complete = 0, rarity = 0, matched = List<Int>()
+  for piece in found.pieces {
+    (start, end) = (count_before(@text, piece.text.start), count_before(@text, piece.text.end))
+    symbols = query[typed..count_before(query, piece.query.end)]
+    expect count_before(query, piece.query.start) == typed
+    expect @text[at..start].all(character => optional.has(character))
+    if piece.kind == :separator {
+      expect symbols.join("") == " " and start == end
+    } else {
+      fitting = @ways(start).filter(
+        way => way.kind == piece.kind and way.symbols == symbols and way.length == end - start
+      )
+      rarity += fitting.map(way => way.rarity).min()
+        else panic("a piece isn't a way to type its text")
+    }
+
+    if piece.kind != :shortened { complete += symbols.size }
+    for i in start..end { matched.push(i) }
+    (typed, at) = (typed + symbols.size, end)
+  }
+
+  expect typed == query.size
+  expect found.score.complete == complete and found.score.rarity == rarity
+  expect found.score.unmatched == @text.size - matched.size
+
+  var lit = List<Int>()
+  for i, span in found.highlights {
+    expect span.start < span.end and (i == 0 or found.highlights[i - 1].end < span.start)
+    for j in count_before(@text, span.start)..count_before(@text, span.end) { lit.push(j) }
+  }
+
+  expect lit == matched
+}
+
+test "a query gets the best of all the ways that it matches, or none" (seed: u64) {
+  var rng = random.new(seed)
+  for _ in 0..20 {
+    world = random_world(edit rng)
+    var query = world.random_ways(edit rng, _ => true).flat_map(way => way.symbols)
+    for stray in some_of(edit rng, letters + optional + [" ", " "], 0, 2) {
+      query.insert(rng.below(query.size + 1), stray)
+    }
+
+    var costs = List<Cost>()
+    for start in 0..=world.text.size {
+      costs += world.costs(start, query, (0, 0, world.text.size, start), false)
+    }
+
+    found = world.item().find(query.join(""))
+    score = found?.score
+    expect score.map(s => (-s.complete, s.rarity, s.unmatched, s.leading)) == costs.min()
+    if found is some(each) { world.check_pieces(query, each) }
+  }
+}
+
+test "a full reading never scores below its initials" (seed: u64) {
+  var rng = random.new(seed)
+  for _ in 0..20 {
+    world = random_world(edit rng)
+    item = world.item()
+    ways = world.random_ways(edit rng, way => way.kind != :shortened)
+    between = if rng.chance(0.5) { " " } else { "" }
+    full = item.find(ways.map(way => way.symbols.join("")).join(between))
+    initials = item.find(ways.map(way => way.symbols[0]).join(between))
+    expect full is some(a) and initials is some(b) and not b.score.beats(a.score)
+  }
+}
+
+test "a search returns the best of the items that match, in order" (seed: u64, limit: u8) {
+  var rng = random.new(seed)
+  items = List.filled_by(20, _ => random_world(edit rng).item())
+  query = some_of(edit rng, letters[..3], 0, 3).join("")
+  var hits = List<readings.Hit>()
+  for index, item in items {
+    if item.find(query) is some(found) { hits.push(readings.Hit { index, found }) }
+  }
+
+  hits.sort_by(hit => {
+    score = hit.found.score
+    (-score.complete, score.rarity, score.unmatched, score.leading)
+  })
+
+  expect readings.search(items, query) == hits
+  expect readings.search(items, query, limit) == hits.first_items(limit)
+}
