@@ -1,0 +1,81 @@
+// Searches a large collection, a very long text and a very ambiguous one, and prints the times.
+import random { Rng }
+import readings { Item, Table }
+
+const character_count = 20_000
+const title_count = 100_000
+
+fn character(n: Int) -> Text {
+  "{Char.of(u32(0x4e00 + n)) else panic("not a Han character")}"
+}
+
+fn syllable(n: Int) -> Text {
+  initials = ["b", "ch", "d", "f", "g", "h", "j", "l", "m", "n", "sh", "x", "zh"]
+  finals = ["a", "an", "ang", "ei", "i", "ian", "ing", "ong", "ou", "u"]
+  "{initials[n % initials.size]}{finals[n % finals.size]}"
+}
+
+fn large_table(edit rng: Rng) -> Table {
+  var table = Table.new()
+  for n in 0..character_count {
+    table.add(character(n), syllable(n), 90)
+    if n % 4 == 0 { table.add(character(n), syllable(n + 1), 10) }
+  }
+
+  for _ in 0..100_000 {
+    word = random_title(edit rng, 2)
+    table.add(word.map(character).join(""), word.map(syllable).join(" "))
+  }
+
+  table
+}
+
+fn random_title(edit rng: Rng, size: Size) -> List<Int> {
+  List.filled_by(size, _ => rng.below(character_count))
+}
+
+fn timed<T: Owned>(label: Str, work: fn() -> T) -> T {
+  start = Clock.monotonic()
+  answer = work()
+  Console.print("{label}: {Clock.monotonic() - start}")
+  answer
+}
+
+fn check(label: Str, passes: fn() -> Bool) {
+  if not timed(label, passes) { panic("the answer was wrong") }
+}
+
+fn main() {
+  var rng = random.new(1)
+  var table = large_table(edit rng)
+  titles = List.filled_by(title_count, _ => random_title(edit rng, 10))
+  items = timed(
+    "preparing the titles",
+    () => titles.map(title => Item.new(table, title.map(character).join(""))),
+  )
+
+  last = titles[title_count - 1]
+  for query in [
+    last.map(syllable).join(""),
+    last.map(n => copy syllable(n).first_bytes(1)).join(""),
+  ] {
+    check(query, () => readings.search(items, query, limit: 10).first()?.index == title_count - 1)
+  }
+
+  check("one letter", () => readings.search(items, "s", limit: 10).size == 10)
+  check("a pasted page", () => readings.search(items, "ba ".repeat(100_000)).is_empty())
+  check(
+    "a hundred spaces",
+    () => readings.search(items[..10_000], " ".repeat(100) + "v").is_empty(),
+  )
+
+  book = random_title(edit rng, 100_000)
+  text = book.map(character).join("")
+  for query in [text, book.map(syllable).join("")] {
+    check("a long text", () => Item.new(table, text).find(query)?.score.unmatched == 0)
+  }
+
+  for reading in ["a", "aa", "aaa"] { table.add("あ", reading) }
+  ambiguous = Item.new(table, "あ".repeat(1000))
+  check("an ambiguous text", () => ambiguous.find("a".repeat(2000))?.score.unmatched == 0)
+}
