@@ -27,5 +27,13 @@ pub fn Lattice.new(take characters: List<Character>, take placed: List<Placed>) 
 }
 
 pub fn Lattice.readings_at(self, start: Size) -> [Frozen<Reading>] {
+  claim result == @readings_from(start)
+
   @readings[@bounds[start]..@bounds[start + 1]]
+}
+
+// The same for claims, which need an answer for any start.
+pub spec fn Lattice.readings_from(self, start: Size) -> [Frozen<Reading>] {
+  is_inside = start + 1 < @bounds.size and @bounds[start] <= @bounds[start + 1] <= @readings.size
+  if is_inside { @readings[@bounds[start]..@bounds[start + 1]] } else { [] }
 }

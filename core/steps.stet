@@ -1,6 +1,6 @@
 // The rules of matching: the steps by which a query can move through a text.
 import ./characters { Character, Key }
-import ./lattice { Lattice, Rarity }
+import ./lattice { Lattice, Rarity, Reading }
 
 pub type Kind =
   | itself     // the character was entered as it is
@@ -14,8 +14,48 @@ pub data Position { character: Size, symbol: Size }
 // A step with no kind passes over a space or punctuation in the text, and uses none of the query.
 pub data Step { kind: Kind?, start: Position, end: Position, rarity: Rarity }
 
+// Says which steps are allowed. The claims are written in terms of this.
+pub spec fn is_step(lattice: Lattice, query: [Character], step: Step) -> Bool {
+  opaque
+  text = lattice.characters
+  at = step.start
+  length = step.end.character - at.character
+  typed = step.end.symbol - at.symbol
+  if at.symbol >= query.size { return false }
+  if step.kind == :separator {
+    return query[at.symbol].role == :separator and length == 0 and typed == 1 and step.rarity == 0
+  }
+
+  if at.character >= text.size { return false }
+  if step.kind is none {
+    is_optional = text[at.character].role != :letter and at.symbol > 0
+    return is_optional and length == 1 and typed == 0 and step.rarity == 0
+  }
+
+  if step.kind == :itself {
+    is_same = text[at.character].key == query[at.symbol].key
+    return is_same and length == 1 and typed == 1 and step.rarity == 0
+  }
+
+  any reading in lattice.readings_from(at.character) { types_reading(query, step, reading) }
+}
+
+spec fn types_reading(query: [Character], step: Step, reading: Reading) -> Bool {
+  typed = step.end.symbol - step.start.symbol
+  1 <= typed <= reading.keys.size
+    and step.end.symbol <= query.size
+    and step.end.character == step.start.character + reading.length
+    and step.rarity == reading.rarity
+    and step.kind == (if typed == reading.keys.size { Kind.full } else { Kind.shortened })
+    and every i in 0..typed { reading.keys[i] == query[step.start.symbol + i].key }
+}
+
 // Returns every step that can be taken from a position.
 pub fn steps_from(lattice: Lattice, query: [Character], at: Position) -> List<Step> {
+  claim every step: Step {
+    result.has(step) == (step.start == at and is_step(lattice, query, step))
+  }
+
   var steps = List<Step>()
   symbol = query.get(at.symbol) else return steps
   if symbol.role == :separator { steps.push(at.step(:separator, 0, 1)) }
@@ -24,14 +64,40 @@ pub fn steps_from(lattice: Lattice, query: [Character], at: Position) -> List<St
   if character.key == symbol.key { steps.push(at.step(:itself, 1, 1)) }
   if character.role != :letter and at.symbol > 0 { steps.push(at.step(none, 1, 0)) }
 
-  for reading in lattice.readings_at(at.character) {
-    for typed in 1..shared_prefix(reading.keys, query[at.symbol..]) + 1 {
-      kind: Kind = if typed == reading.keys.size { :full } else { :shortened }
-      steps.push(at.step(kind, reading.length, typed, reading.rarity))
+  spec plain = steps
+  readings = lattice.readings_at(at.character)
+  for i, reading in readings {
+    invariant every step: Step {
+      steps.has(step)
+        == (plain.has(step)
+          or (step.start == at and any j in 0..i { types_reading(query, step, readings[j]) }))
     }
+
+    add_reading_steps(edit steps, query, at, reading)
   }
 
   steps
+}
+
+// Adds a step for each beginning of the reading that the query has next.
+fn add_reading_steps(edit steps: List<Step>, query: [Character], at: Position, reading: Reading) {
+  claim every step: Step {
+    steps.has(step)
+      == ((old steps).has(step) or (step.start == at and types_reading(query, step, reading)))
+  }
+
+  for typed in 1..shared_prefix(reading.keys, query[at.symbol..]) + 1 {
+    invariant every step: Step {
+      steps.has(step)
+        == ((old steps).has(step)
+          or (step.start == at
+            and step.end.symbol < at.symbol + typed
+            and types_reading(query, step, reading)))
+    }
+
+    kind: Kind = if typed == reading.keys.size { :full } else { :shortened }
+    steps.push(at.step(kind, reading.length, typed, reading.rarity))
+  }
 }
 
 fn Position.step(self, kind: Kind?, length: Size, typed: Size, rarity: Rarity = 0) -> Step {
@@ -40,6 +106,10 @@ fn Position.step(self, kind: Kind?, length: Size, typed: Size, rarity: Rarity = 
 }
 
 fn shared_prefix(keys: [Key], symbols: [Character]) -> Size {
+  claim result <= keys.size and result <= symbols.size
+  claim every i in 0..result { keys[i] == symbols[i].key }
+  claim result == keys.size or result == symbols.size or keys[result] != symbols[result].key
+
   var size: Size = 0
   while size < keys.size and size < symbols.size and keys[size] == symbols[size].key { size += 1 }
   size
