@@ -17,6 +17,8 @@ pub data Score {
 
 // Returns true if this score is strictly better than the other.
 pub fn Score.beats(self, other: Score) -> Bool {
+  claim result == exact(self).is_above(exact(other))
+
   if @complete != other.complete { return @complete > other.complete }
   if @rarity != other.rarity { return @rarity < other.rarity }
   if @unmatched != other.unmatched { return @unmatched < other.unmatched }
@@ -39,4 +41,39 @@ pub fn after(score: Score, step: Step) -> Score {
     unmatched: score.unmatched - (step.end.character - step.start.character),
     leading: score.leading,
   }
+}
+
+// A score for claims, whose numbers have no limit.
+pub spec data Total { complete: Int, rarity: Int, unmatched: Int, leading: Int }
+
+pub spec fn exact(score: Score) -> Total {
+  Total {
+    complete: score.complete,
+    rarity: score.rarity,
+    unmatched: score.unmatched,
+    leading: score.leading,
+  }
+}
+
+pub spec fn Total.is_above(self, other: Total) -> Bool {
+  (-@complete, @rarity, @unmatched, @leading)
+    < (-other.complete, other.rarity, other.unmatched, other.leading)
+}
+
+pub spec fn Total.plus(self, step: Step) -> Total {
+  if step.kind is none { return self }
+  Total {
+    complete: @complete
+      + if step.kind == :shortened { 0 } else { step.end.symbol - step.start.symbol },
+    rarity: @rarity + step.rarity,
+    unmatched: @unmatched + step.start.character - step.end.character,
+    leading: @leading,
+  }
+}
+
+pub spec fn total_of(text_size: Int, start: Int, steps: [Step]) -> Total {
+  last = steps.last()
+    else return Total { complete: 0, rarity: 0, unmatched: text_size, leading: start }
+
+  total_of(text_size, start, steps[..steps.size - 1]).plus(last)
 }

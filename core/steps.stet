@@ -40,6 +40,24 @@ pub spec fn is_step(lattice: Lattice, query: [Character], step: Step) -> Bool {
   any reading in lattice.readings_from(at.character) { types_reading(query, step, reading) }
 }
 
+// Each step is allowed, and begins where the last one ended. `start` is a character of the text.
+pub spec fn is_route(lattice: Lattice, query: [Character], start: Int, steps: [Step]) -> Bool {
+  last = steps.last() else return 0 <= start <= lattice.characters.size
+  earlier = steps[..steps.size - 1]
+  is_route(lattice, query, start, earlier)
+    and ends_at(start, earlier, last.start)
+    and is_step(lattice, query, last)
+}
+
+pub spec fn ends_at(start: Int, steps: [Step], at: Position) -> Bool {
+  if steps.last() is some(last) { at == last.end } else { at.character == start and at.symbol == 0 }
+}
+
+// A match is a route that uses up the query.
+pub spec fn is_match(lattice: Lattice, query: [Character], start: Int, steps: [Step]) -> Bool {
+  is_route(lattice, query, start, steps) and (steps.last()?.end.symbol else 0) == query.size
+}
+
 spec fn types_reading(query: [Character], step: Step, reading: Reading) -> Bool {
   typed = step.end.symbol - step.start.symbol
   1 <= typed <= reading.keys.size
