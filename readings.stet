@@ -8,9 +8,9 @@
 
 pub module
 
-import ./core/characters { Character }
+import ./core/characters { Character, are_in_order }
 import ./core/lattice { Lattice }
-import ./core/pieces
+import ./core/pieces { account_for, is_whole }
 import ./core/routes
 import ./core/scores
 import ./core/steps
@@ -29,6 +29,8 @@ pub type Span = pieces.Span
 
 // A text that's ready to be searched. Make it once, and use it for every query.
 pub type Item { pub readonly text: Text, lattice: Lattice }
+  claim @lattice.characters == characters.split(@text)
+  claim are_in_order(@lattice.characters)
 
 pub data Match {
   score: Score,
@@ -51,9 +53,31 @@ pub fn parse_table(text: Str) -> Table fails LineError { table_lines.parse(text)
 // Returns the items that match, best first, or only the best `limit` of them. Items with equal
 // scores stay in their order.
 pub fn search(items: [Item], query: Str, limit: Size? = none) -> List<Hit> {
+  claim every hit in result {
+    hit.index < items.size and items[hit.index].find(query) == hit.found
+  }
+
+  claim every i in 0..result.size {
+    every j in 0..i { not result[i].found.score.beats(result[j].found.score) }
+  }
+
+  claim if limit is none {
+    every index, item in items {
+      item.find(query) is none or any hit in result { hit.index == index }
+    }
+  }
+
   symbols = characters.split(query)
   var hits = List<Hit>()
   for index, item in items {
+    invariant every hit in hits {
+      hit.index < items.size and items[hit.index].find_symbols(symbols) == hit.found
+    }
+
+    invariant every i in 0..index {
+      items[i].find_symbols(symbols) is none or any hit in hits { hit.index == i }
+    }
+
     if item.find_symbols(symbols) is some(found) { hits.push(Hit { index, found }) }
   }
 
@@ -68,9 +92,22 @@ pub fn Item.new(table: Table, text: Str) -> Item {
 }
 
 // Returns the best way that the query matches this item, or none if it doesn't.
-pub fn Item.find(self, query: Str) -> Match? { @find_symbols(characters.split(query)) }
+pub fn Item.find(self, query: Str) -> Match? {
+  claim if result is some(found) { account_for(found.pieces, query.size) }
+  claim if result is some(found) {
+    every piece in found.pieces { is_whole(characters.split(query), piece.query) }
+  }
+
+  claim if result is some(found) {
+    every span in found.highlights { is_whole(characters.split(@text), span) }
+  }
+
+  @find_symbols(characters.split(query))
+}
 
 fn Item.find_symbols(self, query: [Character]) -> Match? {
+  proved require are_in_order(query)
+
   route = try routes.best(@lattice, query)
   matched = pieces.of_steps(route.steps, @lattice.characters, query)
   Match { score: route.score, highlights: pieces.highlights(matched), pieces: matched }

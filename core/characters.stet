@@ -14,8 +14,15 @@ pub type Role =
 pub data Character { key: Key, role: Role, end: Size }
 
 pub fn split(text: Str) -> List<Character> {
+  claim are_in_order(result) and offset_after(result, result.size) == text.size
+
   var characters = List<Character>(), end = 0
-  for grapheme in unicode.graphemes(text) {
+  var graphemes = unicode.graphemes(text)
+  while end < text.size {
+    invariant are_in_order(characters) and offset_after(characters, characters.size) == end
+    invariant end + graphemes.rest.size == text.size
+
+    grapheme = graphemes.next() else panic("graphemes cover all of a text")
     end += grapheme.size
     characters.push(Character { key: key_of(grapheme), role: role_of(first_char(grapheme)), end })
   }
@@ -28,6 +35,18 @@ pub fn keys(text: Str) -> List<Key> { unicode.graphemes(text).map(key_of) }
 // Returns the byte offset that follows the first `count` characters.
 pub fn offset_after(characters: [Character], count: Size) -> Size {
   if count == 0 { 0 } else { characters[count - 1].end }
+}
+
+// No character is empty, and none overlaps another.
+pub spec fn are_in_order(characters: [Character]) -> Bool {
+  every i, character in characters {
+    character.end > 0 and every j in 0..i { characters[j].end < character.end }
+  }
+}
+
+// The byte offset doesn't cut through a character.
+pub spec fn is_between(characters: [Character], offset: Int) -> Bool {
+  offset == 0 or any character in characters { character.end == offset }
 }
 
 fn role_of(first: Char) -> Role {

@@ -42,6 +42,8 @@ pub spec fn is_step(lattice: Lattice, query: [Character], step: Step) -> Bool {
 
 // Each step is allowed, and begins where the last one ended. `start` is a character of the text.
 pub spec fn is_route(lattice: Lattice, query: [Character], start: Int, steps: [Step]) -> Bool {
+  claim if result { are_joined(steps) }
+
   last = steps.last() else return 0 <= start <= lattice.characters.size
   earlier = steps[..steps.size - 1]
   is_route(lattice, query, start, earlier)
@@ -51,6 +53,16 @@ pub spec fn is_route(lattice: Lattice, query: [Character], start: Int, steps: [S
 
 pub spec fn ends_at(start: Int, steps: [Step], at: Position) -> Bool {
   if steps.last() is some(last) { at == last.end } else { at.character == start and at.symbol == 0 }
+}
+
+// The steps go forward from the start of the query, and just those with a kind use some of it.
+pub spec fn are_joined(steps: [Step]) -> Bool {
+  every i, step in steps {
+    (if i == 0 { step.start.symbol == 0 } else { step.start == steps[i - 1].end })
+      and step.start.character <= step.end.character
+      and step.start.symbol <= step.end.symbol
+      and (step.kind is none) == (step.start.symbol == step.end.symbol)
+  }
 }
 
 // A match is a route that uses up the query.
