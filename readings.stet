@@ -11,6 +11,7 @@ pub module
 import ./core/characters { Character, are_in_order }
 import ./core/lattice { Lattice }
 import ./core/pieces { account_for, is_whole }
+import ./core/promises
 import ./core/routes
 import ./core/scores
 import ./core/steps
@@ -93,6 +94,8 @@ pub fn Item.new(table: Table, text: Str) -> Item {
 
 // Returns the best way that the query matches this item, or none if it doesn't.
 pub fn Item.find(self, query: Str) -> Match? {
+  claim result?.score == routes.best(@lattice, characters.split(query))?.score
+  claim if query == @text { result is not none }
   claim if result is some(found) { account_for(found.pieces, query.size) }
   claim if result is some(found) {
     every piece in found.pieces { is_whole(characters.split(query), piece.query) }
@@ -102,6 +105,7 @@ pub fn Item.find(self, query: Str) -> Match? {
     every span in found.highlights { is_whole(characters.split(@text), span) }
   }
 
+  proof promises.own_characters_match(@lattice)
   @find_symbols(characters.split(query))
 }
 
