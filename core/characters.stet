@@ -53,8 +53,9 @@ fn role_of(first: Char) -> Role {
   if first.is_space() or first is '\'' | '’' | '＇' | '-' | '－' { return :separator }
 
   // Unicode calls the long vowel mark a letter, but people type ラーメン as "ramen".
-  is_silent =
-    first == 'ー' or unicode.is_punctuation_or_symbol(first) or unicode.is_default_ignorable(first)
+  is_silent = first is 'ー' | 'ｰ'
+    or unicode.is_punctuation_or_symbol(first)
+    or unicode.is_default_ignorable(first)
 
   if is_silent { :punctuation } else { :letter }
 }

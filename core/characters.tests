@@ -20,7 +20,7 @@ test "marks that make another letter still count" {
 
 test "letters and digits have to be typed, and the rest needn't be" {
   expect split("a7北の々\u{e000}").all(character => character.role == :letter)
-  expect split("·《!☆ー™\u{200b}").all(character => character.role == :punctuation)
+  expect split("·《!☆ーｰ™\u{200b}").all(character => character.role == :punctuation)
   expect split(" \u{3000}\r\n'’-").all(character => character.role == :separator)
 }
 

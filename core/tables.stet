@@ -98,12 +98,14 @@ fn parts_of(word: Str) -> List<List<Key>> {
   unicode.graphemes(word).map(characters.keys)
 }
 
-// Returns the ways to type a syllable in full. Dictionaries write tone numbers, which people leave
-// off, and ü, for which people type u or v.
+// Returns the ways to type a syllable in full. Dictionaries write tone numbers, apostrophes and
+// hyphens, which people leave off, and ü, for which people type u or v.
 fn spellings(syllable: Str) -> List<List<Key>> {
   written = unicode.nfd(unicode.lower(syllable))
   var all = List<List<Key>>()
-  for spelling in [written[..], without_tone_number(written)] {
+  bare = without_tone_number(written).replace("'", "").replace("’", "").replace("-", "")
+  for spelling in [written, bare] {
+    if spelling.is_empty() { continue }
     all.push_unique(characters.keys(spelling))
     all.push_unique(characters.keys(spelling.replace("u\u{308}", "v")))
   }

@@ -47,6 +47,14 @@ test "tones may be left off, and ü is typed as u or v" {
   expect found(table, "十一") == ["0..1 10 0", "1..2 1 0"]
 }
 
+test "an apostrophe or a hyphen in a reading may be left off, unless it's all there is" {
+  var table = Table.new()
+  table.add("禁煙", "kin'en")
+  table.add("ー", "-")
+  expect found(table, "禁煙") == ["0..2 kin'en 0", "0..2 kinen 0"]
+  expect found(table, each("ー", "ｰ")) == ["0..1 - 0"]
+}
+
 test "an entry that can't be lined up with its word is refused" {
   var table = Table.new()
   expect table.add("", each("a", "a b")) fails :empty_word
