@@ -1,2 +1,81 @@
 # readings
-A Stet package that finds Chinese or Japanese text by the sounds that someone types. SPEC.md says what it's for.
+A Stet package that finds Chinese or Japanese titles by the sounds that someone types. Each character may be typed in full, shortened or entered as itself, so `beijingdaxue`, `bjdx` and `北jingdx` all find 北京大学. You provide the table of readings, and get ranked results with positions to highlight.
+
+## Start here
+Add the package to your project with `stet add PATH_TO_THIS_FOLDER local/readings`.
+
+```stet
+import local/readings { Item, Table }
+
+fn main() {
+  var table = Table.new()
+  table.add("行", "xíng", 80)
+  table.add("行", "háng", 20)
+  table.add("银行", "yín háng")
+  table.add("人", "rén")
+
+  // Make the items once, and search them on every keystroke.
+  items = ["行人", "人民银行"].map(title => Item.new(table, title))
+
+  for hit in readings.search(items, "hang", limit: 10) {
+    Console.print(items[hit.index].marked(hit.found))
+  }
+}
+```
+```text
+人民银[行]
+[行]人
+```
+
+demo/ has a larger table, with Japanese too. In this folder:
+
+    stet build demo/main.stet -o tmp/demo
+    tmp/demo bj sentochihiro
+
+| Call | What it does |
+|-|-|
+| `table.add(word, reading, commonness = 100)` | Adds a reading, or fails with an `EntryError`. |
+| `parse_table(text)` | Reads a whole table, or fails with a `LineError` that names the line. |
+| `Item.new(table, text)` | Prepares a text. It doesn't see entries that are added later. |
+| `search(items, query, limit = none)` | Returns a `Hit { index, found }` for each item that matches, best first. |
+| `item.find(query)` | Returns one item's best `Match`, or none. |
+| `item.marked(found, before = "[", after = "]")` | Marks the highlights in plain text. It escapes nothing, so it isn't for HTML. |
+
+A `Match` has a `score`, its `highlights`, and the `pieces` that say what each part of the query stands for. Positions are byte offsets, so a highlight is `item.text[span.start..span.end]`.
+
+## The table
+`parse_table` takes lines like these, and `add` takes the same words and readings.
+```text
+行       háng 20%   # How common the reading is, from 0% to 100%, which is the default.
+银行     yín háng   # A syllable for each character, so "yh" and "银h" work too.
+今日     kyou       # One syllable for the whole word, which is highlighted as a whole.
+今日|は  kyou wa    # A syllable for each part between bars.
+```
+People may leave off a reading's tone marks, tone number, apostrophes and hyphens, and may type ü as u or v. Readings can be in any script. None is built in, so kana need entries too, though one entry serves both hiragana and katakana.
+
+## Matching and ranking
+- A character is what a person sees as one, with its accents or variation selector. Case, width, accents on Latin letters and the kind of kana make no difference.
+- A reading can be shortened to any beginning of it: `z`, `zh` or `zhon` for zhong.
+- A match can start anywhere, and may pass over spaces, punctuation, symbols and ー, but not over letters or digits.
+- The query may have spaces, apostrophes and hyphens between characters. `xi'an` finds 西安, and not 先.
+
+Results are ordered by these, each of which breaks the ties of the one before. Items that still tie stay in their order.
+1. More of the query is whole readings or the characters themselves.
+2. The readings are commoner: the sum of 100 minus each one's commonness is less.
+3. Fewer of the item's characters are left unmatched.
+4. The match starts earlier.
+
+## Speed
+A query over 100,000 titles of ten characters takes under a tenth of a second. The combinations of readings are never listed. At worst, the time and memory for an item grow with its length times the query's, as when one character is repeated: 1,000 of those against 2,000 keystrokes take about 2 seconds and 100 MB. The package sets no limit on either length, so a server should.
+
+## What's proved, and what's tested
+Proved, for every call that returns:
+- The pieces of a match cover the query in order, with no gap or overlap.
+- Typing an item's own text finds it.
+- A query that can match with nothing shortened scores above every shorter query on that item, such as its initials.
+- Highlights begin and end between characters, as the package split them.
+- Given the readings that were found in an item, no match is missed or made up, and the best one is chosen.
+- Each hit of a search is its item's best match, and no hit comes after a worse one. With no limit, every item that matches is there.
+- An entry that's refused leaves the table as it was.
+
+Only tested: splitting and comparing characters, reading a table and finding its words in a text, that the highlights are exactly the matched characters, that a search lists each item once and keeps ties in order, that a limit keeps the best, and speed. tests/model.tests compares the package with a model that does list every combination. Indexes and arithmetic are checked at run time.
