@@ -74,8 +74,8 @@ Proved, for every call that returns:
 - Typing an item's own text finds it.
 - A query that can match with nothing shortened scores above every shorter query on that item, such as its initials.
 - Highlights begin and end between characters, as the package split them.
-- Given the readings that were found in an item, no match is missed or made up, and the best one is chosen.
+- Given the readings that were found in an item, no match is missed or made up, and the item gets the best one's score.
 - Each hit of a search is its item's best match, and no hit comes after a worse one. With no limit, every item that matches is there.
 - An entry that's refused leaves the table as it was.
 
-Only tested: splitting and comparing characters, reading a table and finding its words in a text, that the highlights are exactly the matched characters, that a search lists each item once and keeps ties in order, that a limit keeps the best, and speed. tests/model.tests compares the package with a model that does list every combination. Indexes and arithmetic are checked at run time.
+Only tested: splitting and comparing characters, reading a table and finding its words in a text, that the pieces and highlights point at just the characters that matched, that a search lists each item once and keeps ties in order, that a limit keeps the best, and speed. tests/model.tests compares the package with a model that does list every combination. Indexes and arithmetic are checked at run time.

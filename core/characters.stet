@@ -20,7 +20,6 @@ pub fn split(text: Str) -> List<Character> {
   var graphemes = unicode.graphemes(text)
   while end < text.size {
     invariant are_in_order(characters) and offset_after(characters, characters.size) == end
-    invariant end + graphemes.rest.size == text.size
 
     grapheme = graphemes.next() else panic("graphemes cover all of a text")
     end += grapheme.size

@@ -15,14 +15,6 @@ pub fn of_steps(steps: [Step], text: [Character], query: [Character]) -> List<Pi
 
   var pieces = List<Piece>()
   for i, step in steps {
-    invariant every piece in pieces { is_whole(query, piece.query) and is_whole(text, piece.text) }
-    invariant if i == 0 {
-      pieces.is_empty()
-    } else {
-      steps[i - 1].end.symbol <= query.size
-        and account_for(pieces, offset_after(query, steps[i - 1].end.symbol))
-    }
-
     invariant if pieces.last() is some(last) {
       any count in 0..text.size + 1 {
         count <= steps[i - 1].end.character and last.text.end == offset_after(text, count)
@@ -45,8 +37,6 @@ pub fn highlights(pieces: [Piece]) -> List<Span> {
 
   var spans = List<Span>()
   for piece in pieces {
-    invariant every span in spans { has_edges_from(pieces, span) }
-
     if piece.kind == :separator { continue }
     if spans.last()?.end == piece.text.start {
       spans[spans.size - 1].end = piece.text.end

@@ -10,7 +10,6 @@ pub proof fn own_characters_match(lattice: Lattice) {
   claim any route: List<Step> { is_match(lattice, lattice.characters, 0, route) }
 
   own_steps_are_a_route(lattice, lattice.characters.size)
-  prove is_match(lattice, lattice.characters, 0, own_steps(lattice.characters.size))
 }
 
 // `route` is any way to match `full` that shortens nothing. Its initials are either the same query

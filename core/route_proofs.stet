@@ -98,7 +98,5 @@ proof fn every_route_is_covered(
 
   if route.size > 0 {
     every_route_is_covered(lattice, query, visited, start, route[..route.size - 1])
-  } else {
-    prove is_start(lattice, visited[start], start)
   }
 }

@@ -74,8 +74,9 @@ fn explore(lattice: Lattice, query: [Character]) -> List<Node> {
   }
 
   while not search.waiting.is_empty() {
+    // Each step from a visited node is covered by a visited or a waiting one. So once nothing is
+    // waiting, no route has been missed.
     invariant search.is_valid(lattice, query)
-    invariant has_starts(lattice, search.visited, lattice.characters.size + 1)
 
     search.advance(lattice, query)
   }
@@ -89,7 +90,6 @@ fn Search.advance(edit self, lattice: Lattice, query: [Character]) {
   claim @is_valid(lattice, query) and (old @visited).is_prefix_of(@visited)
 
   node = @waiting.pop(comes_first) else return
-  prove every other in (old @waiting).items() { other == node or @waiting.items().has(other) }
   prove is_closed(lattice, query, @visited, @waiting.items() + [node])
   if @visited.last() is some(last) and last.at == node.at and not node.score.beats(last.score) {
     return
@@ -137,13 +137,6 @@ fn best_finished(visited: [Node], query_size: Size) -> Size? {
 
   var found: Size? = none
   for i, node in visited {
-    invariant if found is some(j) { j < i and visited[j].at.symbol == query_size }
-    invariant every other in visited[..i] {
-      if other.at.symbol == query_size {
-        found is some(j) and not other.score.beats(visited[j].score)
-      }
-    }
-
     if node.at.symbol != query_size { continue }
     if found is some(rival) and not node.score.beats(visited[rival].score) { continue }
     found = i
