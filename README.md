@@ -66,7 +66,7 @@ Results are ordered by these, each of which breaks the ties of the one before. I
 4. The match starts earlier.
 
 ## Speed
-A query over 100,000 titles of ten characters takes under a tenth of a second. The combinations of readings are never listed. At worst, the time and memory for an item grow with its length times the query's, as when one character is repeated: 1,000 of those against 2,000 keystrokes take about 2 seconds and 100 MB. The package sets no limit on either length, so a server should.
+A query over 100,000 titles of ten characters takes about a tenth of a second. The combinations of readings are never listed. At worst, the time and memory for an item grow with its length times the query's, as when one character is repeated: 1,000 of those against 2,000 keystrokes take about 2 seconds and 100 MB. The package sets no limit on either length, so a server should.
 
 ## What's proved, and what's tested
 Proved, for every call that returns:
