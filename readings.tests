@@ -76,6 +76,16 @@ test "a highlight takes all of a character or none of it" {
   expect shown("か\u{3099}", "か") is none
 }
 
+test "each highlight is marked with just what the caller gives" {
+  text = item("《北京·大学》")
+  found = text.find("bjdx") else panic("no match")
+  expect text.marked(found, "<em>", "</em>") == "《<em>北京</em>·<em>大学</em>》"
+  expect text.marked(found, "【", "】") == "《【北京】·【大学】》"
+  expect text.marked(found, "*") == "《*北京]·*大学]》"
+  expect text.marked(found, after: "*") == "《[北京*·[大学*》"
+  expect text.marked(found, "", "") == text.text
+}
+
 test "an empty query matches any text, and highlights nothing" {
   text = each("", "北京")
   expect shown(text, each("", " ")) == text

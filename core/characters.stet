@@ -87,7 +87,7 @@ fn fold(grapheme: Str) -> Text {
 }
 
 fn to_hiragana(kana: Char) -> Char {
-  if kana is not 'ァ'..='ヶ' { return kana }
+  if kana is not 'ァ'..='ヶ' | 'ヽ' | 'ヾ' { return kana }
   Char.of(u32(Int(kana) - Int('ァ') + Int('ぁ')))
     else panic("each of these katakana has a hiragana")
 }

@@ -12,7 +12,43 @@ test "case, width, tone marks and the kind of kana make no difference" {
   expect keys("葛\u{e0100}") == keys("葛")
 }
 
+fn chars_in(first: Int, last: Int) -> List<Char> {
+  List.filled_by(last - first + 1, i => first + i).filter_map(code => Char.of(u32(code)))
+}
+
+test "every katakana that has a hiragana is the same as it, and as no other" {
+  katakana = "ァアィイゥウェエォオカガキギクグケゲコゴサザシジスズセゼソゾ"
+    + "タダチヂッツヅテデトドナニヌネノハバパヒビピフブプヘベペホボポ"
+    + "マミムメモャヤュユョヨラリルレロヮワヰヱヲンヴヵヶヽヾ"
+  hiragana = "ぁあぃいぅうぇえぉおかがきぎくぐけげこごさざしじすずせぜそぞ"
+    + "ただちぢっつづてでとどなにぬねのはばぱひびぴふぶぷへべぺほぼぽ"
+    + "まみむめもゃやゅゆょよらりるれろゎわゐゑをんゔゕゖゝゞ"
+  expect keys(katakana) == keys(hiragana)
+  expect keys(hiragana) == hiragana.char_list().map(kana => Key.single(kana))
+}
+
+test "case makes no difference in any script" {
+  expect keys("ДΣΣÆØẞԱ") == keys("дσςæøßա")
+  for capital in chars_in(0, 0x1_ffff).filter(unicode.is_upper) {
+    expect keys("{capital}") == keys(unicode.lower("{capital}"))
+  }
+}
+
+test "every accent on a Latin letter is dropped" {
+  expect keys("ąşőạơẵĄŻźÅ") == keys("asoaoaazza")
+  letter = each("a", "z", "A", "Z")
+  for accent in chars_in(0x300, 0x36f) { expect keys("{letter}{accent}") == keys(letter) }
+}
+
+test "a full-width character has the key and the role of its ASCII form" {
+  wide = chars_in(0xff01, 0xff5e)
+  for i, narrow in chars_in(0x21, 0x7e) {
+    expect split("{narrow}{wide[i]}") is [a, b] and a.key == b.key and a.role == b.role
+  }
+}
+
 test "marks that make another letter still count" {
+  expect keys("a\u{20dd}") != keys("a")
   expect keys("が") != keys("か")
   expect keys("й") != keys("и")
   expect keys("🇯🇵") != keys("🇯🇲")
@@ -21,7 +57,19 @@ test "marks that make another letter still count" {
 test "letters and digits have to be typed, and the rest needn't be" {
   expect split("a7北の々\u{e000}").all(character => character.role == :letter)
   expect split("·《!☆ーｰ™\u{200b}").all(character => character.role == :punctuation)
-  expect split(" \u{3000}\r\n'’-").all(character => character.role == :separator)
+  expect split(" \u{3000}\r\n'’＇-－").all(character => character.role == :separator)
+}
+
+test "the only separators in ASCII are spaces, the apostrophe and the hyphen" {
+  for ascii in chars_in(0x09, 0x0d) + chars_in(0x20, 0x7e) {
+    expected: Role = match ascii {
+      'a'..='z' | 'A'..='Z' | '0'..='9' => :letter
+      '\t'..='\r' | ' ' | '\'' | '-' => :separator
+      else => :punctuation
+    }
+
+    expect split("{ascii}")[0].role == expected
+  }
 }
 
 test "the characters of any text cover all of it" (text: Text) {

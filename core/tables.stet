@@ -101,22 +101,23 @@ fn parts_of(word: Str) -> List<List<Key>> {
 // Returns the ways to type a syllable in full. Dictionaries write tone numbers, apostrophes and
 // hyphens, which people leave off, and ü, for which people type u or v.
 fn spellings(syllable: Str) -> List<List<Key>> {
-  written = unicode.nfd(unicode.lower(syllable))
+  lower = unicode.nfd(unicode.lower(syllable))
+  written = [lower, lower.replace("u\u{308}", "v")].map(spelling => characters.keys(spelling))
+  bare = written.map(keys => without_tone_number(keys).filter(key => not is_joiner(key)))
   var all = List<List<Key>>()
-  bare = without_tone_number(written).replace("'", "").replace("’", "").replace("-", "")
-  for spelling in [written, bare] {
-    if spelling.is_empty() { continue }
-    all.push_unique(characters.keys(spelling))
-    all.push_unique(characters.keys(spelling.replace("u\u{308}", "v")))
+  for keys in written + bare {
+    if not keys.is_empty() { all.push_unique(keys) }
   }
 
   all
 }
 
-fn without_tone_number(syllable: Str) -> Str {
-  if syllable.bytes is [.., before, '0'..='9'] and not before.is_digit() {
-    syllable[..syllable.size - 1]
-  } else {
-    syllable
-  }
+// These look at keys and not at text, so that they cover the full-width forms too.
+fn without_tone_number(keys: [Key]) -> [Key] {
+  has_tone = keys is [.., before, last] and is_digit(last) and not is_digit(before)
+  if has_tone { keys[..keys.size - 1] } else { keys }
 }
+
+fn is_digit(key: Key) -> Bool { key is :single('0'..='9') }
+
+fn is_joiner(key: Key) -> Bool { key is :single('\'' | '’' | '-') }

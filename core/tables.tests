@@ -55,6 +55,17 @@ test "an apostrophe or a hyphen in a reading may be left off, unless it's all th
   expect found(table, each("ー", "ｰ")) == ["0..1 - 0"]
 }
 
+test "every kind of apostrophe and hyphen may be left off, wherever it is" {
+  mark = each("'", "’", "＇", "-", "－")
+  expect spellings("{mark}kin{mark}en{mark}")
+    == ["{mark}kin{mark}en{mark}", "kinen"].map(spelling => characters.keys(spelling))
+}
+
+test "any tone number may be left off, however it's written" {
+  tone = each("0", "1", "2", "3", "4", "5", "6", "7", "8", "9", "３", "³")
+  expect spellings("si{tone}") == ["si{tone}", "si"].map(spelling => characters.keys(spelling))
+}
+
 test "an entry that can't be lined up with its word is refused" {
   var table = Table.new()
   expect table.add("", each("a", "a b")) fails :empty_word
