@@ -3,9 +3,33 @@
 import random { Rng }
 import readings { Item, Kind, Match, Table }
 
-// Each is one character. The flag and the last letter have two code points.
-const letters: List<Text> = ["a", "b", "甲", "乙", "丙\u{20dd}"]
-const optional: List<Text> = [" ", "·", "🇯🇵"]
+// Each of these is one character, though the flag and the last word have two code points. A world's
+// readings are made of one pair of sounds.
+const sound_pairs: List<List<Text>> = [["a", "b"], ["u", "v"], ["д", "ゖ"], ["ぁ", "ゔ"]]
+const words: List<Text> = ["甲", "乙", "丙\u{20dd}"]
+const separators: List<Text> = [" ", "'", "’", "-"]
+const punctuation: List<Text> = ["·", "🇯🇵", "ー"]
+const optional: List<Text> = separators + punctuation
+const tone = "3"
+
+// The model only sees plain characters, and the package is given any of their forms.
+table other_forms(plain: Str) -> List<Text> {
+  "a"  => ["A", "ａ", "ā", "Ą", "a\u{30c}"]
+  "b"  => ["B", "Ｂ", "ḇ"]
+  "u"  => ["ù", "Ų"]
+  "ü"  => ["Ü", "ǚ", "u\u{308}"]
+  "д"  => ["Д"]
+  "ぁ" => ["ァ", "ｧ"]
+  "ゔ" => ["ヴ", "ｳﾞ", "う\u{3099}"]
+  "ゖ" => ["ヶ"]
+  "甲" => ["甲\u{e0100}"]
+  "3"  => ["３"]
+  " "  => ["\u{3000}"]
+  "'"  => ["＇"]
+  "-"  => ["－"]
+  "ー" => ["ｰ"]
+  else => []
+}
 
 data Part { characters: List<Text>, syllable: List<Text> }
 data Entry { parts: List<Part>, commonness: readings.Commonness }
@@ -18,15 +42,43 @@ data Way { kind: Kind, symbols: List<Text>, length: Int, rarity: Int }
 type Cost = (Int, Int, Int, Int)
 
 fn some_of(edit rng: Rng, choices: [Text], least: Int, most: Int) -> List<Text> {
-  List.filled_by(least + rng.below(most - least + 1), _ => choices[rng.below(choices.size)])
+  List.filled_by(least + rng.below(most - least + 1), _ => one_of(edit rng, choices))
 }
 
-fn random_world(edit rng: Rng) -> World {
-  var world = World { entries: [], text: some_of(edit rng, letters + optional, 0, 3) }
+fn one_of(edit rng: Rng, choices: [Text]) -> Text { choices[rng.below(choices.size)] }
+
+fn written(edit rng: Rng, characters: [Text]) -> List<Text> {
+  characters.map(plain => one_of(edit rng, other_forms(plain) + [plain]))
+}
+
+fn with_strays(edit rng: Rng, take symbols: List<Text>, strays: [Text], most: Int) -> List<Text> {
+  for stray in some_of(edit rng, strays, 0, most) {
+    symbols.insert(rng.below(symbols.size + 1), stray)
+  }
+
+  symbols
+}
+
+fn random_sounds(edit rng: Rng) -> List<Text> { sound_pairs[rng.below(sound_pairs.size)] }
+
+fn random_syllable(edit rng: Rng, sounds: [Text]) -> List<Text> {
+  var syllable: List<Text> = some_of(edit rng, sounds, 1, 3)
+    .map(sound => if sound == "u" and rng.chance(0.5) { "ü" } else { sound })
+  if rng.chance(0.3) {
+    syllable = with_strays(edit rng, syllable, ["'", "’", "-", "ー"], 2)
+  }
+
+  if rng.chance(0.2) { syllable.push(tone) }
+  syllable
+}
+
+fn random_world(edit rng: Rng, sounds: [Text]) -> World {
+  letters = sounds + words
+  var world = World { entries: [], text: some_of(edit rng, letters + letters + optional, 0, 3) }
   for _ in 0..8 {
     parts = List.filled_by(1 + rng.below(2), _ => Part {
       characters: some_of(edit rng, letters, 1, 2),
-      syllable: some_of(edit rng, letters[..2], 1, 3),
+      syllable: random_syllable(edit rng, sounds),
     })
 
     if rng.below(4) == 0 and world.text.size < 6 {
@@ -39,14 +91,28 @@ fn random_world(edit rng: Rng) -> World {
   world
 }
 
-fn World.item(self) -> Item {
+// `text` is the world's text, as it's written.
+fn World.item(self, edit rng: Rng, text: [Text]) -> Item {
   var table = Table.new()
   for entry in @entries {
-    word = entry.parts.map(part => part.characters.join("")).join("|")
-    table.add(word, entry.parts.map(part => part.syllable.join("")).join(" "), entry.commonness)
+    word = entry.parts.map(part => written(edit rng, part.characters).join("")).join("|")
+    reading = entry.parts.map(part => written(edit rng, part.syllable).join("")).join(" ")
+    table.add(word, reading, entry.commonness)
   }
 
-  Item.new(table, @text.join(""))
+  Item.new(table, text.join(""))
+}
+
+// A syllable is typed with all of its tone number, apostrophes and hyphens, or with none of them.
+fn spellings(syllable: [Text]) -> List<List<Text>> {
+  var all = List<List<Text>>()
+  for umlaut in ["u", "v"] {
+    typed: List<Text> = syllable.map(symbol => if symbol == "ü" { umlaut } else { symbol })
+    all.push_unique(typed)
+    all.push_unique(typed.filter(symbol => symbol != tone and not separators.has(symbol)))
+  }
+
+  all
 }
 
 fn World.ways(self, at: Int) -> List<Way> {
@@ -57,13 +123,15 @@ fn World.ways(self, at: Int) -> List<Way> {
     for i, part in entry.parts {
       word_start = at - entry.parts[..i].sum(earlier => earlier.characters.size)
       if word_start < 0 or @text[word_start..].first_items(word.size) != word { continue }
-      for size in 1..=part.syllable.size {
-        ways.push(Way {
-          kind: if size == part.syllable.size { :full } else { :shortened },
-          symbols: part.syllable[..size],
-          length: part.characters.size,
-          rarity: 100 - entry.commonness,
-        })
+      for spelling in spellings(part.syllable) {
+        for size in 1..=spelling.size {
+          ways.push(Way {
+            kind: if size == spelling.size { :full } else { :shortened },
+            symbols: spelling[..size],
+            length: part.characters.size,
+            rarity: 100 - entry.commonness,
+          })
+        }
       }
     }
   }
@@ -75,7 +143,7 @@ fn World.ways(self, at: Int) -> List<Way> {
 fn World.costs(self, at: Int, query: [Text], cost: Cost, has_begun: Bool) -> List<Cost> {
   if query.is_empty() { return [cost] }
   var costs = List<Cost>()
-  if query[0] == " " {
+  if separators.has(query[0]) {
     costs += @costs(at, query[1..], (cost.0 - 1, cost.1, cost.2, cost.3), true)
   }
 
@@ -115,15 +183,16 @@ fn count_before(characters: [Text], offset: Int) -> Int {
   panic("an offset cuts through a character")
 }
 
-fn World.check_pieces(self, query: [Text], found: Match) {
+// `text` and `keystrokes` are the world's text and the query, as they were written.
+fn World.check_pieces(self, query: [Text], text: [Text], keystrokes: [Text], found: Match) {
   var typed = 0, at = found.score.leading, complete = 0, rarity = 0, matched = List<Int>()
   for piece in found.pieces {
-    (start, end) = (count_before(@text, piece.text.start), count_before(@text, piece.text.end))
-    symbols = query[typed..count_before(query, piece.query.end)]
-    expect count_before(query, piece.query.start) == typed
+    (start, end) = (count_before(text, piece.text.start), count_before(text, piece.text.end))
+    symbols = query[typed..count_before(keystrokes, piece.query.end)]
+    expect count_before(keystrokes, piece.query.start) == typed
     expect @text[at..start].all(character => optional.has(character))
     if piece.kind == :separator {
-      expect symbols.join("") == " " and start == end
+      expect separators.has(symbols.join("")) and start == end
     } else {
       fitting = @ways(start).filter(
         way => way.kind == piece.kind and way.symbols == symbols and way.length == end - start
@@ -144,7 +213,7 @@ fn World.check_pieces(self, query: [Text], found: Match) {
   var lit = List<Int>()
   for i, span in found.highlights {
     expect span.start < span.end and (i == 0 or found.highlights[i - 1].end < span.start)
-    for j in count_before(@text, span.start)..count_before(@text, span.end) { lit.push(j) }
+    for j in count_before(text, span.start)..count_before(text, span.end) { lit.push(j) }
   }
 
   expect lit == matched
@@ -153,29 +222,30 @@ fn World.check_pieces(self, query: [Text], found: Match) {
 test "a query gets the best of all the ways that it matches, or none" (seed: u64) {
   var rng = random.new(seed)
   for _ in 0..20 {
-    world = random_world(edit rng)
-    var query = world.random_ways(edit rng, _ => true).flat_map(way => way.symbols)
-    for stray in some_of(edit rng, letters + optional + [" ", " "], 0, 2) {
-      query.insert(rng.below(query.size + 1), stray)
-    }
+    sounds = random_sounds(edit rng)
+    world = random_world(edit rng, sounds)
+    typed = world.random_ways(edit rng, _ => true).flat_map(way => way.symbols)
+    query = with_strays(edit rng, typed, sounds + words + optional + [" ", tone], 2)
 
     var costs = List<Cost>()
     for start in 0..=world.text.size {
       costs += world.costs(start, query, (0, 0, world.text.size, start), false)
     }
 
-    found = world.item().find(query.join(""))
+    (text, keystrokes) = (written(edit rng, world.text), written(edit rng, query))
+    found = world.item(edit rng, text).find(keystrokes.join(""))
     score = found?.score
     expect score.map(s => (-s.complete, s.rarity, s.unmatched, s.leading)) == costs.min()
-    if found is some(each) { world.check_pieces(query, each) }
+    if found is some(each) { world.check_pieces(query, text, keystrokes, each) }
   }
 }
 
 test "a full reading never scores below its initials" (seed: u64) {
   var rng = random.new(seed)
   for _ in 0..20 {
-    world = random_world(edit rng)
-    item = world.item()
+    sounds = random_sounds(edit rng)
+    world = random_world(edit rng, sounds)
+    item = world.item(edit rng, world.text)
     ways = world.random_ways(edit rng, way => way.kind != :shortened)
     between = if rng.chance(0.5) { " " } else { "" }
     full = item.find(ways.map(way => way.symbols.join("")).join(between))
@@ -186,8 +256,10 @@ test "a full reading never scores below its initials" (seed: u64) {
 
 test "a search returns the best of the items that match, in order" (seed: u64, limit: u8) {
   var rng = random.new(seed)
-  items = List.filled_by(20, _ => random_world(edit rng).item())
-  query = some_of(edit rng, letters[..3], 0, 3).join("")
+  sounds = random_sounds(edit rng)
+  worlds = List.filled_by(30, _ => random_world(edit rng, sounds))
+  items = worlds.map(world => world.item(edit rng, world.text))
+  query = some_of(edit rng, sounds + words[..1], 0, 3).join("")
   var hits = List<readings.Hit>()
   for index, item in items {
     if item.find(query) is some(found) { hits.push(readings.Hit { index, found }) }
