@@ -60,10 +60,11 @@ People may leave off a reading's tone marks, tone number, apostrophes and hyphen
 - The query may have spaces, apostrophes and hyphens between characters. `xi'an` finds 西安, and not 先.
 
 Results are ordered by these, each of which breaks the ties of the one before. Items that still tie stay in their order.
-1. More of the query is whole readings or the characters themselves.
-2. The readings are commoner: the sum of 100 minus each one's commonness is less.
-3. Fewer of the item's characters are left unmatched.
-4. The match starts earlier.
+1. More of the query's letters and digits are whole readings or the characters themselves.
+2. More of its punctuation is. A space, apostrophe or hyphen only counts as part of a whole reading, as in `kin'en`.
+3. The readings are commoner: the sum of 100 minus each one's commonness is less.
+4. Fewer of the item's characters are left unmatched.
+5. The match starts earlier.
 
 ## Speed
 A query over 100,000 titles of ten characters takes about a tenth of a second. The combinations of readings are never listed. At worst, the time and memory for an item grow with its length times the query's, as when one character is repeated: 1,000 of those against 2,000 keystrokes take about 2 seconds and 100 MB. The package sets no limit on either length, so a server should.
@@ -72,7 +73,7 @@ A query over 100,000 titles of ten characters takes about a tenth of a second. T
 Proved, for every call that returns:
 - The pieces of a match cover the query in order, with no gap or overlap.
 - Typing an item's own text finds it.
-- A query that can match with nothing shortened scores above every shorter query on that item, such as its initials.
+- A query that can match with nothing shortened scores above every query with fewer letters on that item, such as its initials.
 - Highlights begin and end between characters, as the package split them.
 - Given the readings that were found in an item, no match is missed or made up, and the item gets the best one's score.
 - Each hit of a search is its item's best match, and no hit comes after a worse one. With no limit, every item that matches is there.

@@ -17,10 +17,16 @@ const entries = """
   日 hi 50%
   今日 kyou 90%
   今日 きょう 90%
+  鍵 きー 10%
+  あ a
+  い i
+  お o
+  な na
   の no
   ら ra
   め me
   ん n
+  ん n' 50%
   """
 
 fn item(text: Str) -> Item { Item.new(parse_table(entries), text) }
@@ -105,6 +111,25 @@ test "a full reading beats initials that spell out a commoner character" {
     and full.score.beats(initial.score)
 }
 
+fn score(text: Str, query: Str) -> Score { item(text).find(query)?.score else panic("no match") }
+
+test "separators and punctuation don't lift initials above a full reading" {
+  initials = each("aoin", "a o i n", "a-o'i n ", "   aoin")
+  expect score("あおいの", "aoino").beats(score("あおいの", initials))
+  expect score("あ お い の", "aoino").beats(score("あ お い の", initials))
+  expect score("あ・お・い・の", "aoino").beats(score("あ・お・い・の", "a・o・i・n"))
+  expect score("《安》", "an").beats(score("《安》", "《a》"))
+}
+
+test "a full reading beats initials that only leave off its punctuation" {
+  expect score("鍵のき", "きー").beats(score("鍵のき", each("き", "き - ")))
+  expect score("んあのna", "n'a").beats(score("んあのna", each("na", "n a")))
+}
+
+test "a separator that stands for nothing leaves the score as it was" {
+  expect score("あおい", each("a o i", " aoi ", "a'o-i")) == score("あおい", "aoi")
+}
+
 fn ranked(texts: [Text], query: Str, limit: Size? = none) -> Text {
   items = texts.map(text => item(text))
   search(items, query, limit).map(hit => items[hit.index].marked(hit.found)).join(" ")
@@ -113,6 +138,10 @@ fn ranked(texts: [Text], query: Str, limit: Size? = none) -> Text {
 test "a more complete match comes first, even if its reading is rarer" {
   expect ranked(["先", "北京", "西安"], "xi") == "[西]安 [先]"
   expect ranked(["阿の", "安"], "an") == "[安] [阿の]"
+}
+
+test "an apostrophe favors a reading that has it, and not a text that has it" {
+  expect ranked(["na", "n'a", "んあ"], "n'a") == "[んあ] [na] [n'a]"
 }
 
 test "a commoner reading comes first, and a word can make a rare one common" {

@@ -29,7 +29,7 @@ spec fn is_linked(
     and is_step(lattice, query, link.step)
     and link.step.start == visited[link.parent].at
     and link.step.end == node.at
-    and exact(node.score) == exact(visited[link.parent].score).plus(link.step)
+    and exact(node.score) == exact(visited[link.parent].score).plus(query, link.step)
 }
 
 spec fn is_start(lattice: Lattice, node: Node, start: Int) -> Bool {
@@ -37,7 +37,7 @@ spec fn is_start(lattice: Lattice, node: Node, start: Int) -> Bool {
   start <= size
     and node.at.character == start
     and node.at.symbol == 0
-    and exact(node.score) == Total { complete: 0, rarity: 0, unmatched: size, leading: start }
+    and exact(node.score) == scores.starting_total(size, start)
 }
 
 spec fn has_starts(lattice: Lattice, visited: [Node], count: Int) -> Bool {
@@ -52,8 +52,8 @@ spec fn is_closed(lattice: Lattice, query: [Character], visited: [Node], waiting
   every node in visited {
     every step: Step {
       if step.start == node.at and is_step(lattice, query, step) {
-        covers(visited, step.end, exact(node.score).plus(step))
-          or covers(waiting, step.end, exact(node.score).plus(step))
+        covers(visited, step.end, exact(node.score).plus(query, step))
+          or covers(waiting, step.end, exact(node.score).plus(query, step))
       }
     }
   }
@@ -76,7 +76,7 @@ proof fn trail_is_a_route(lattice: Lattice, query: [Character], visited: [Node],
   spec start = node.score.leading
   claim is_route(lattice, query, start, trail(visited, index))
   claim ends_at(start, trail(visited, index), node.at)
-  claim exact(node.score) == total_of(lattice.characters.size, start, trail(visited, index))
+  claim exact(node.score) == total_of(lattice.characters.size, query, start, trail(visited, index))
 
   if node.link is some(link) { trail_is_a_route(lattice, query, visited, link.parent) }
 }
@@ -93,7 +93,7 @@ proof fn every_route_is_covered(
   require is_route(lattice, query, start, route)
   claim any node in visited {
     ends_at(start, route, node.at)
-      and not total_of(lattice.characters.size, start, route).is_above(exact(node.score))
+      and not total_of(lattice.characters.size, query, start, route).is_above(exact(node.score))
   }
 
   if route.size > 0 {

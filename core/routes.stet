@@ -26,14 +26,15 @@ pub fn best(lattice: Lattice, query: [Character]) -> Route? {
   // What's returned is a match, with its true score.
   claim if result is some(route) {
     is_match(lattice, query, route.score.leading, route.steps)
-      and exact(route.score) == total_of(size, route.score.leading, route.steps)
+      and exact(route.score) == total_of(size, query, route.score.leading, route.steps)
   }
 
   // No match is missed, and none is better.
   claim every start: Int {
     every other: List<Step> {
       if is_match(lattice, query, start, other) {
-        result is some(route) and not total_of(size, start, other).is_above(exact(route.score))
+        result is some(route)
+          and not total_of(size, query, start, other).is_above(exact(route.score))
       }
     }
   }
@@ -44,7 +45,7 @@ pub fn best(lattice: Lattice, query: [Character]) -> Route? {
       if is_match(lattice, query, start, other) {
         any node in visited {
           node.at.symbol == query.size
-            and not total_of(size, start, other).is_above(exact(node.score))
+            and not total_of(size, query, start, other).is_above(exact(node.score))
         }
       }
     }
@@ -113,12 +114,15 @@ fn Search.visit(edit self, lattice: Lattice, query: [Character], node: Node) {
 
     invariant every other in (old @waiting).items() { @waiting.items().has(other) }
     invariant every j in 0..i {
-      covers(@waiting.items(), next[j].end, exact(node.score).plus(next[j]))
+      covers(@waiting.items(), next[j].end, exact(node.score).plus(query, next[j]))
     }
 
     prove next.has(step)
     link = Link { step, parent: @visited.size - 1 }
-    @waiting.push(Node { at: step.end, score: scores.after(node.score, step), link }, comes_first)
+    @waiting.push(
+      Node { at: step.end, score: scores.after(node.score, query, step), link },
+      comes_first,
+    )
   }
 }
 

@@ -1,12 +1,17 @@
 // What makes one match better than another.
+import ./characters { Character }
 import ./steps { Step }
 
 // The fields are compared in this order, and each only breaks the ties of those above it.
 pub data Score {
-  // The symbols of the query that aren't in a shortened reading. More is better. This is a count
-  // and not a fraction, so that a full reading beats its initials even when those happen to spell
-  // out something else in the same text.
+  // The letters and digits of the query that aren't in a shortened reading. More is better. This is
+  // a count and not a fraction, so that a full reading beats its initials even when those happen to
+  // spell out something else in the same text. Nothing else counts here, or initials could win by
+  // being padded with spaces or punctuation.
   complete: Int,
+  // The same for its punctuation, so that きー beats its initial too. A space, apostrophe or hyphen
+  // only counts as part of a whole reading. More is better.
+  marks: Int = 0,
   // The sum of 100 minus the commonness of each reading that was used. Less is better.
   rarity: Int,
   // The characters of the text that weren't matched. Fewer is better.
@@ -20,6 +25,7 @@ pub fn Score.beats(self, other: Score) -> Bool {
   claim result == exact(self).is_above(exact(other))
 
   if @complete != other.complete { return @complete > other.complete }
+  if @marks != other.marks { return @marks > other.marks }
   if @rarity != other.rarity { return @rarity < other.rarity }
   if @unmatched != other.unmatched { return @unmatched < other.unmatched }
   @leading < other.leading
@@ -27,28 +33,38 @@ pub fn Score.beats(self, other: Score) -> Bool {
 
 // Returns the score of a match that has taken no step yet.
 pub fn initial(text_size: Size, start: Size) -> Score {
-  Score { complete: 0, rarity: 0, unmatched: text_size, leading: start }
+  Score { complete: 0, marks: 0, rarity: 0, unmatched: text_size, leading: start }
 }
 
 // A step adds the same amounts to any score. The search relies on that when it keeps only the best
 // way to reach each position.
-pub fn after(score: Score, step: Step) -> Score {
+pub fn after(take score: Score, query: [Character], step: Step) -> Score {
+  claim exact(result) == exact(old score).plus(query, step)
+
   kind = step.kind else return score
-  typed = step.end.symbol - step.start.symbol
-  Score {
-    complete: score.complete + if kind == :shortened { 0 } else { typed },
-    rarity: score.rarity + step.rarity,
-    unmatched: score.unmatched - (step.end.character - step.start.character),
-    leading: score.leading,
+  if kind != :shortened {
+    typed = query[step.start.symbol..step.end.symbol]
+    letters = typed.count(symbol => symbol.role == :letter)
+    score.complete += letters
+    score.marks += if kind == :full {
+      typed.size - letters
+    } else {
+      typed.count(symbol => symbol.role == :punctuation)
+    }
   }
+
+  score.rarity += step.rarity
+  score.unmatched -= step.end.character - step.start.character
+  score
 }
 
 // A score for claims, whose numbers have no limit.
-pub spec data Total { complete: Int, rarity: Int, unmatched: Int, leading: Int }
+pub spec data Total { complete: Int, marks: Int, rarity: Int, unmatched: Int, leading: Int }
 
 pub spec fn exact(score: Score) -> Total {
   Total {
     complete: score.complete,
+    marks: score.marks,
     rarity: score.rarity,
     unmatched: score.unmatched,
     leading: score.leading,
@@ -56,24 +72,43 @@ pub spec fn exact(score: Score) -> Total {
 }
 
 pub spec fn Total.is_above(self, other: Total) -> Bool {
-  (-@complete, @rarity, @unmatched, @leading)
-    < (-other.complete, other.rarity, other.unmatched, other.leading)
+  (-@complete, -@marks, @rarity, @unmatched, @leading)
+    < (-other.complete, -other.marks, other.rarity, other.unmatched, other.leading)
 }
 
-pub spec fn Total.plus(self, step: Step) -> Total {
+pub spec fn Total.plus(self, query: [Character], step: Step) -> Total {
   if step.kind is none { return self }
   Total {
-    complete: @complete
-      + if step.kind == :shortened { 0 } else { step.end.symbol - step.start.symbol },
+    complete: @complete + complete_in(query, step),
+    marks: @marks + marks_in(query, step),
     rarity: @rarity + step.rarity,
     unmatched: @unmatched + step.start.character - step.end.character,
     leading: @leading,
   }
 }
 
-pub spec fn total_of(text_size: Int, start: Int, steps: [Step]) -> Total {
-  last = steps.last()
-    else return Total { complete: 0, rarity: 0, unmatched: text_size, leading: start }
+pub spec fn total_of(text_size: Int, query: [Character], start: Int, steps: [Step]) -> Total {
+  last = steps.last() else return starting_total(text_size, start)
+  total_of(text_size, query, start, steps[..steps.size - 1]).plus(query, last)
+}
 
-  total_of(text_size, start, steps[..steps.size - 1]).plus(last)
+pub spec fn starting_total(text_size: Int, start: Int) -> Total {
+  Total { complete: 0, marks: 0, rarity: 0, unmatched: text_size, leading: start }
+}
+
+pub spec fn letters_in(symbols: [Character]) -> Int {
+  symbols.count(symbol => symbol.role == :letter)
+}
+
+pub spec fn complete_in(query: [Character], step: Step) -> Int {
+  opaque
+  if step.kind == :shortened { 0 } else { letters_in(step.typed(query)) }
+}
+
+pub spec fn marks_in(query: [Character], step: Step) -> Int {
+  opaque
+  typed = step.typed(query)
+  if step.kind == :shortened { return 0 }
+  if step.kind == :full { return typed.size - letters_in(typed) }
+  typed.count(symbol => symbol.role == :punctuation)
 }

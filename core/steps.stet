@@ -14,6 +14,11 @@ pub data Position { character: Size, symbol: Size }
 // A step with no kind passes over a space or punctuation in the text, and uses none of the query.
 pub data Step { kind: Kind?, start: Position, end: Position, rarity: Rarity }
 
+// The symbols of the query that a step uses.
+pub spec fn Step.typed(self, query: [Character]) -> [Character] {
+  if @start.symbol <= @end.symbol <= query.size { query[@start.symbol..@end.symbol] } else { [] }
+}
+
 // Says which steps are allowed. The claims are written in terms of this.
 pub spec fn is_step(lattice: Lattice, query: [Character], step: Step) -> Bool {
   opaque

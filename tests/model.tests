@@ -1,7 +1,7 @@
 // Compares the package with a model that does list every way to type a text. The alphabet is tiny,
 // so that readings, words and characters are forever being mistaken for each other.
 import random { Rng }
-import readings { Item, Kind, Match, Table }
+import readings { Item, Kind, Match, Score, Table }
 
 // Each of these is one character, though the flag and the last word have two code points. A world's
 // readings are made of one pair of sounds.
@@ -38,8 +38,29 @@ data World { entries: List<Entry>, text: List<Text> }
 // One way to type the `length` characters at some place in the text.
 data Way { kind: Kind, symbols: List<Text>, length: Int, rarity: Int }
 
-// Minus the complete symbols, then rarity, unmatched and leading characters. Less is better.
-type Cost = (Int, Int, Int, Int)
+// Less is better.
+fn cost_of(score: Score) -> (Int, Int, Int, Int, Int) {
+  (-score.complete, -score.marks, score.rarity, score.unmatched, score.leading)
+}
+
+fn World.first_score(self, start: Int) -> Score {
+  Score { complete: 0, marks: 0, rarity: 0, unmatched: @text.size, leading: start }
+}
+
+fn with_way(take score: Score, way: Way) -> Score {
+  score.rarity += way.rarity
+  score.unmatched -= way.length
+  if way.kind == :shortened { return score }
+  for symbol in way.symbols {
+    if not optional.has(symbol) {
+      score.complete += 1
+    } else if way.kind == :full or punctuation.has(symbol) {
+      score.marks += 1
+    }
+  }
+
+  score
+}
 
 fn some_of(edit rng: Rng, choices: [Text], least: Int, most: Int) -> List<Text> {
   List.filled_by(least + rng.below(most - least + 1), _ => one_of(edit rng, choices))
@@ -139,26 +160,22 @@ fn World.ways(self, at: Int) -> List<Way> {
   ways
 }
 
-// Lists the cost of every way to finish a match that has reached `at`.
-fn World.costs(self, at: Int, query: [Text], cost: Cost, has_begun: Bool) -> List<Cost> {
-  if query.is_empty() { return [cost] }
-  var costs = List<Cost>()
-  if separators.has(query[0]) {
-    costs += @costs(at, query[1..], (cost.0 - 1, cost.1, cost.2, cost.3), true)
-  }
+// Lists the score of every way to finish a match that has reached `at`.
+fn World.scores(self, at: Int, query: [Text], score: Score, has_begun: Bool) -> List<Score> {
+  if query.is_empty() { return [score] }
+  var scores = List<Score>()
+  if separators.has(query[0]) { scores += @scores(at, query[1..], score, true) }
 
   if has_begun and at < @text.size and optional.has(@text[at]) {
-    costs += @costs(at + 1, query, cost, true)
+    scores += @scores(at + 1, query, score, true)
   }
 
   for way in @ways(at) {
     if query.first_items(way.symbols.size) != way.symbols { continue }
-    complete = if way.kind == :shortened { 0 } else { way.symbols.size }
-    next = (cost.0 - complete, cost.1 + way.rarity, cost.2 - way.length, cost.3)
-    costs += @costs(at + way.length, query[way.symbols.size..], next, true)
+    scores += @scores(at + way.length, query[way.symbols.size..], with_way(score, way), true)
   }
 
-  costs
+  scores
 }
 
 // Types a stretch of the text in a random mixture of the allowed ways.
@@ -185,7 +202,7 @@ fn count_before(characters: [Text], offset: Int) -> Int {
 
 // `text` and `keystrokes` are the world's text and the query, as they were written.
 fn World.check_pieces(self, query: [Text], text: [Text], keystrokes: [Text], found: Match) {
-  var typed = 0, at = found.score.leading, complete = 0, rarity = 0, matched = List<Int>()
+  var typed = 0, at = found.score.leading, score = @first_score(at), matched = List<Int>()
   for piece in found.pieces {
     (start, end) = (count_before(text, piece.text.start), count_before(text, piece.text.end))
     symbols = query[typed..count_before(keystrokes, piece.query.end)]
@@ -197,18 +214,16 @@ fn World.check_pieces(self, query: [Text], text: [Text], keystrokes: [Text], fou
       fitting = @ways(start).filter(
         way => way.kind == piece.kind and way.symbols == symbols and way.length == end - start
       )
-      rarity += fitting.map(way => way.rarity).min()
-        else panic("a piece isn't a way to type its text")
+      commonest = fitting.min_by(way => way.rarity) else panic("a piece doesn't type its text")
+      score = with_way(score, commonest)
     }
 
-    if piece.kind != :shortened { complete += symbols.size }
     for i in start..end { matched.push(i) }
     (typed, at) = (typed + symbols.size, end)
   }
 
   expect typed == query.size
-  expect found.score.complete == complete and found.score.rarity == rarity
-  expect found.score.unmatched == @text.size - matched.size
+  expect found.score == score
 
   var lit = List<Int>()
   for i, span in found.highlights {
@@ -227,15 +242,14 @@ test "a query gets the best of all the ways that it matches, or none" (seed: u64
     typed = world.random_ways(edit rng, _ => true).flat_map(way => way.symbols)
     query = with_strays(edit rng, typed, sounds + words + optional + [" ", tone], 2)
 
-    var costs = List<Cost>()
+    var scores = List<Score>()
     for start in 0..=world.text.size {
-      costs += world.costs(start, query, (0, 0, world.text.size, start), false)
+      scores += world.scores(start, query, world.first_score(start), false)
     }
 
     (text, keystrokes) = (written(edit rng, world.text), written(edit rng, query))
     found = world.item(edit rng, text).find(keystrokes.join(""))
-    score = found?.score
-    expect score.map(s => (-s.complete, s.rarity, s.unmatched, s.leading)) == costs.min()
+    expect found?.score == scores.min_by(cost_of)
     if found is some(each) { world.check_pieces(query, text, keystrokes, each) }
   }
 }
@@ -254,6 +268,33 @@ test "a full reading never scores below its initials" (seed: u64) {
   }
 }
 
+// Types the first `most` symbols of each way. Separators come and go at random, and so does the
+// text's own punctuation.
+fn loosely(edit rng: Rng, ways: [Way], most: Int) -> Text {
+  var typed = List<Text>()
+  for way in ways {
+    is_optional = way.kind == :itself and optional.has(way.symbols[0])
+    if not is_optional or rng.chance(0.5) { typed.push(way.symbols.first_items(most).join("")) }
+  }
+
+  with_strays(edit rng, typed, separators, 6).join("")
+}
+
+test "initials that leave off a letter lose, whatever comes between them" (seed: u64) {
+  var rng = random.new(seed)
+  for _ in 0..20 {
+    sounds = random_sounds(edit rng)
+    world = random_world(edit rng, sounds)
+    ways = world.random_ways(edit rng, way => way.kind != :shortened)
+    if ways.all(way => way.symbols[1..].all(symbol => optional.has(symbol))) { continue }
+
+    item = world.item(edit rng, world.text)
+    full = item.find(loosely(edit rng, ways, ways.sum(way => way.symbols.size)))
+    initials = item.find(loosely(edit rng, ways, 1))
+    expect full is some(a) and initials is some(b) and a.score.beats(b.score)
+  }
+}
+
 test "a search returns the best of the items that match, in order" (seed: u64, limit: u8) {
   var rng = random.new(seed)
   sounds = random_sounds(edit rng)
@@ -265,11 +306,7 @@ test "a search returns the best of the items that match, in order" (seed: u64, l
     if item.find(query) is some(found) { hits.push(readings.Hit { index, found }) }
   }
 
-  hits.sort_by(hit => {
-    score = hit.found.score
-    (-score.complete, score.rarity, score.unmatched, score.leading)
-  })
-
+  hits.sort_by(hit => cost_of(hit.found.score))
   expect readings.search(items, query) == hits
   expect readings.search(items, query, limit) == hits.first_items(limit)
 }

@@ -1,0 +1,149 @@
+// Why a full reading never scores below its initials. This file is only here for its proofs.
+import ./characters { Character }
+import ./lattice { Lattice }
+import ./routes
+import ./scores { complete_in, letters_in, marks_in, total_of }
+import ./steps { Step, is_match, is_route, is_step }
+
+// `route` is any way to match `full` that shortens nothing. That beats every query with fewer
+// letters, however it matches, and whatever separators and punctuation are in either of them.
+pub fn full_reading_beats_fewer_letters(
+  lattice: Lattice,
+  full: [Character],
+  other: [Character],
+  start: Size,
+  route: List<Step>,
+) -> Bool {
+  proved require is_match(lattice, full, start, route) and shortens_nothing(route)
+  proved require letters_in(other) < letters_in(full)
+  claim result
+
+  found = routes.best(lattice, full) else return false
+  rival = routes.best(lattice, other) else return true
+  proof completeness_of(lattice, full, start, route)
+  proof completeness_of(lattice, other, rival.score.leading, rival.steps)
+  found.score.beats(rival.score)
+}
+
+// Initials may have as many letters as the full reading, as those of きー and n' do.
+pub fn initials_never_win(
+  lattice: Lattice,
+  full: [Character],
+  initials: [Character],
+  start: Size,
+  route: List<Step>,
+) -> Bool {
+  proved require is_match(lattice, full, start, route) and shortens_nothing(route)
+  proved require every step in route { is_unambiguous(lattice, full, step) }
+  proved require initials == initials_of(full, route)
+  claim result
+
+  found = routes.best(lattice, full) else return false
+  rival = routes.best(lattice, initials) else return true
+  proof initials_offer_less(lattice, full, start, route)
+  proof completeness_of(lattice, initials, rival.score.leading, rival.steps)
+  not rival.score.beats(found.score)
+}
+
+// The first symbol of each step, so separators and the characters themselves stay as they are.
+spec fn initials_of(query: [Character], route: [Step]) -> [Character] {
+  last = route.last() else return []
+  initials_of(query, route[..route.size - 1]) + last.typed(query).first_items(1)
+}
+
+spec fn shortens_nothing(route: [Step]) -> Bool {
+  every step in route { step.kind != :shortened }
+}
+
+// If the step is a separator, no reading in the text has that separator in it.
+spec fn is_unambiguous(lattice: Lattice, query: [Character], step: Step) -> Bool {
+  step.kind == :full or every symbol in step.typed(query) {
+    not (symbol.role == :separator and is_in_a_reading(lattice, symbol))
+  }
+}
+
+spec fn is_in_a_reading(lattice: Lattice, symbol: Character) -> Bool {
+  opaque
+  any start in 0..lattice.characters.size {
+    any reading in lattice.readings_from(start) { reading.keys.has(symbol.key) }
+  }
+}
+
+// The most that these symbols could add to a score's marks.
+spec fn most_marks(lattice: Lattice, symbols: [Character]) -> Int {
+  symbols.count(symbol => may_be_mark(lattice, symbol))
+}
+
+spec fn may_be_mark(lattice: Lattice, symbol: Character) -> Bool {
+  symbol.role == :punctuation or (symbol.role == :separator and is_in_a_reading(lattice, symbol))
+}
+
+proof fn completeness_of(lattice: Lattice, query: [Character], start: Int, route: [Step]) {
+  require is_route(lattice, query, start, route)
+
+  spec total = total_of(lattice.characters.size, query, start, route)
+  spec typed = route.last()?.end.symbol else 0
+  claim typed <= query.size
+  claim total.complete <= letters_in(query[..typed])
+  claim total.marks <= most_marks(lattice, query[..typed])
+  claim if shortens_nothing(route) { total.complete == letters_in(query[..typed]) }
+
+  if route.last() is some(last) {
+    completeness_of(lattice, query, start, route[..route.size - 1])
+    marks_of_step(lattice, query, last)
+    prove query[..typed] == query[..last.start.symbol] + last.typed(query)
+  }
+}
+
+proof fn marks_of_step(lattice: Lattice, query: [Character], step: Step) {
+  require is_step(lattice, query, step)
+  claim marks_in(query, step) <= most_marks(lattice, step.typed(query))
+
+  if step.kind == :full {
+    prove every symbol in step.typed(query) { is_in_a_reading(lattice, symbol) }
+  }
+}
+
+// The initials are the same query, or else they can't reach the route's score.
+proof fn initials_offer_less(lattice: Lattice, query: [Character], start: Int, route: [Step]) {
+  require is_route(lattice, query, start, route) and shortens_nothing(route)
+  require every step in route { is_unambiguous(lattice, query, step) }
+
+  spec total = total_of(lattice.characters.size, query, start, route)
+  spec typed = route.last()?.end.symbol else 0
+  claim typed <= query.size
+  claim offers_less(lattice, initials_of(query, route), query[..typed], total.complete, total.marks)
+
+  if route.last() is some(last) {
+    initials_offer_less(lattice, query, start, route[..route.size - 1])
+    initial_offers_less(lattice, query, last)
+    prove query[..typed] == query[..last.start.symbol] + last.typed(query)
+  }
+}
+
+proof fn initial_offers_less(lattice: Lattice, query: [Character], step: Step) {
+  require is_step(lattice, query, step) and step.kind != :shortened
+  require is_unambiguous(lattice, query, step)
+
+  spec full = step.typed(query)
+  claim offers_less(
+    lattice,
+    full.first_items(1),
+    full,
+    complete_in(query, step),
+    marks_in(query, step),
+  )
+
+  if full.size > 1 { prove full == full.first_items(1) + full[1..] }
+}
+
+spec fn offers_less(
+  lattice: Lattice,
+  initials: [Character],
+  full: [Character],
+  complete: Int,
+  marks: Int,
+) -> Bool {
+  (letters, most) = (letters_in(initials), most_marks(lattice, initials))
+  letters <= complete and most <= marks and (letters < complete or most < marks or initials == full)
+}
