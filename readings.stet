@@ -9,7 +9,6 @@
 pub module
 
 import ./core/characters { Character, are_in_order }
-import ./core/initials
 import ./core/lattice { Lattice }
 import ./core/pieces { account_for, is_whole }
 import ./core/promises

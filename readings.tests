@@ -128,6 +128,7 @@ test "a full reading beats initials that only leave off its punctuation" {
 
 test "a separator that stands for nothing leaves the score as it was" {
   expect score("あおい", each("a o i", " aoi ", "a'o-i")) == score("あおい", "aoi")
+  expect score("《「あおい」》", each(" aoi", "--a o i")) == score("《「あおい」》", "aoi")
 }
 
 fn ranked(texts: [Text], query: Str, limit: Size? = none) -> Text {

@@ -21,7 +21,7 @@ pub fn full_reading_beats_fewer_letters(
   found = routes.best(lattice, full) else return false
   rival = routes.best(lattice, other) else return true
   proof completeness_of(lattice, full, start, route)
-  proof completeness_of(lattice, other, rival.score.leading, rival.steps)
+  proof completeness_of(lattice, other, rival.start(), rival.steps)
   found.score.beats(rival.score)
 }
 
@@ -41,7 +41,7 @@ pub fn initials_never_win(
   found = routes.best(lattice, full) else return false
   rival = routes.best(lattice, initials) else return true
   proof initials_offer_less(lattice, full, start, route)
-  proof completeness_of(lattice, initials, rival.score.leading, rival.steps)
+  proof completeness_of(lattice, initials, rival.start(), rival.steps)
   not rival.score.beats(found.score)
 }
 

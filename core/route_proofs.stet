@@ -73,7 +73,7 @@ proof fn trail_is_a_route(lattice: Lattice, query: [Character], visited: [Node],
   require index < visited.size and are_linked(lattice, query, visited)
 
   spec node = visited[index]
-  spec start = node.score.leading
+  spec start = trail(visited, index).first()?.start.character else node.score.leading
   claim is_route(lattice, query, start, trail(visited, index))
   claim ends_at(start, trail(visited, index), node.at)
   claim exact(node.score) == total_of(lattice.characters.size, query, start, trail(visited, index))

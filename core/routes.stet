@@ -11,6 +11,9 @@ part route_proofs
 
 pub data Route { score: Score, steps: List<Step> }
 
+// The character of the text at which the route begins.
+pub spec fn Route.start(self) -> Int { @steps.first()?.start.character else @score.leading }
+
 // The end of a partial route. One that has only just started has no link.
 data Node { at: Position, score: Score, link: Link? }
 
@@ -25,8 +28,8 @@ pub fn best(lattice: Lattice, query: [Character]) -> Route? {
 
   // What's returned is a match, with its true score.
   claim if result is some(route) {
-    is_match(lattice, query, route.score.leading, route.steps)
-      and exact(route.score) == total_of(size, query, route.score.leading, route.steps)
+    is_match(lattice, query, route.start(), route.steps)
+      and exact(route.score) == total_of(size, query, route.start(), route.steps)
   }
 
   // No match is missed, and none is better.

@@ -36,12 +36,17 @@ pub fn initial(text_size: Size, start: Size) -> Score {
   Score { complete: 0, marks: 0, rarity: 0, unmatched: text_size, leading: start }
 }
 
-// A step adds the same amounts to any score. The search relies on that when it keeps only the best
-// way to reach each position.
+// A step never makes a worse score overtake a better one. The search relies on that when it keeps
+// only the best way to reach each position.
 pub fn after(take score: Score, query: [Character], step: Step) -> Score {
   claim exact(result) == exact(old score).plus(query, step)
 
-  kind = step.kind else return score
+  kind = step.kind else {
+    // Punctuation that's passed over before anything has matched still comes before the match.
+    if score.leading == step.start.character { score.leading += 1 }
+    return score
+  }
+
   if kind != :shortened {
     typed = query[step.start.symbol..step.end.symbol]
     letters = typed.count(symbol => symbol.role == :letter)
@@ -77,7 +82,14 @@ pub spec fn Total.is_above(self, other: Total) -> Bool {
 }
 
 pub spec fn Total.plus(self, query: [Character], step: Step) -> Total {
-  if step.kind is none { return self }
+  if step.kind is none {
+    return if @leading == step.start.character {
+      Total { ..self, leading: @leading + 1 }
+    } else {
+      self
+    }
+  }
+
   Total {
     complete: @complete + complete_in(query, step),
     marks: @marks + marks_in(query, step),

@@ -164,7 +164,7 @@ fn World.ways(self, at: Int) -> List<Way> {
 fn World.scores(self, at: Int, query: [Text], score: Score, has_begun: Bool) -> List<Score> {
   if query.is_empty() { return [score] }
   var scores = List<Score>()
-  if separators.has(query[0]) { scores += @scores(at, query[1..], score, true) }
+  if separators.has(query[0]) { scores += @scores(at, query[1..], score, has_begun) }
 
   if has_begun and at < @text.size and optional.has(@text[at]) {
     scores += @scores(at + 1, query, score, true)
@@ -202,7 +202,9 @@ fn count_before(characters: [Text], offset: Int) -> Int {
 
 // `text` and `keystrokes` are the world's text and the query, as they were written.
 fn World.check_pieces(self, query: [Text], text: [Text], keystrokes: [Text], found: Match) {
-  var typed = 0, at = found.score.leading, score = @first_score(at), matched = List<Int>()
+  var typed = 0, at = count_before(text, found.pieces.first()?.text.start else 0)
+  var score = @first_score(count_before(text, found.highlights.first()?.start else 0))
+  var matched = List<Int>()
   for piece in found.pieces {
     (start, end) = (count_before(text, piece.text.start), count_before(text, piece.text.end))
     symbols = query[typed..count_before(keystrokes, piece.query.end)]

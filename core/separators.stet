@@ -1,0 +1,113 @@
+// Why a separator that stands for nothing never raises a score. This file is only here for its
+// proofs.
+import ./characters { Character }
+import ./lattice { Lattice }
+import ./routes
+import ./scores { exact, total_of }
+import ./steps { Position, Step, ends_at, is_match, is_route, is_step }
+
+// Whatever `route` scores for "a o i", "aoi" scores at least as well.
+pub fn separators_add_nothing(
+  lattice: Lattice,
+  spaced: [Character],
+  bare: [Character],
+  start: Size,
+  route: List<Step>,
+) -> routes.Route? {
+  proved require is_match(lattice, spaced, start, route) and bare == without_separators(spaced)
+  proved require every step in route { has_no_matched_separator(spaced, step) }
+  claim result is some(found)
+    and not total_of(lattice.characters.size, spaced, start, route).is_above(exact(found.score))
+
+  proof bare_route_scores_the_same(lattice, spaced, start, route)
+  spec total = total_of(lattice.characters.size, spaced, start, route)
+  prove is_match(lattice, bare, total.leading, bare_route(spaced, route))
+  prove total_of(lattice.characters.size, bare, total.leading, bare_route(spaced, route)) == total
+  routes.best(lattice, bare)
+}
+
+spec fn without_separators(query: [Character]) -> [Character] {
+  query.filter(symbol => symbol.role != :separator)
+}
+
+spec fn has_no_matched_separator(query: [Character], step: Step) -> Bool {
+  step.kind == :separator or every symbol in step.typed(query) { symbol.role != :separator }
+}
+
+// The same position, in the query without its separators.
+spec fn bare_position(query: [Character], at: Position) -> Position {
+  Position { ..at, symbol: without_separators(query.first_items(at.symbol)).size }
+}
+
+spec fn bare_step(query: [Character], step: Step) -> Step {
+  opaque
+  Step { ..step, start: bare_position(query, step.start), end: bare_position(query, step.end) }
+}
+
+// Drops the separators' steps, and those that pass over text at either end of the match.
+spec fn bare_route(query: [Character], route: [Step]) -> [Step] {
+  claim result.size <= route.size
+
+  last = route.last() else return []
+  earlier = bare_route(query, route[..route.size - 1])
+  if is_kept(query, last) { earlier + [bare_step(query, last)] } else { earlier }
+}
+
+spec fn is_kept(query: [Character], step: Step) -> Bool {
+  step.kind != :separator
+    and bare_position(query, step.end).symbol > 0
+    and bare_position(query, step.start).symbol < without_separators(query).size
+}
+
+proof fn bare_route_scores_the_same(
+  lattice: Lattice,
+  query: [Character],
+  start: Size,
+  route: [Step],
+) {
+  require is_route(lattice, query, start, route)
+  require every step in route { has_no_matched_separator(query, step) }
+
+  spec size = lattice.characters.size
+  spec total = total_of(size, query, start, route)
+  spec end = bare_position(query, route.last()?.end else Position { character: start, symbol: 0 })
+  spec bare = bare_route(query, route)
+  claim if end.symbol == 0 {
+    bare.is_empty() and total.leading == end.character
+  } else {
+    total.leading < end.character
+  }
+
+  claim (bare.last()?.end.symbol else 0) == end.symbol
+  claim end.symbol == without_separators(query).size or ends_at(total.leading, bare, end)
+  claim is_route(lattice, without_separators(query), total.leading, bare)
+  claim total_of(size, without_separators(query), total.leading, bare) == total
+
+  if route.last() is some(last) {
+    bare_route_scores_the_same(lattice, query, start, route[..route.size - 1])
+    bare_step_types_the_same(lattice, query, last)
+  }
+}
+
+proof fn bare_step_types_the_same(lattice: Lattice, query: [Character], step: Step) {
+  require is_step(lattice, query, step) and has_no_matched_separator(query, step)
+
+  spec from = bare_position(query, step.start).symbol
+  spec to = bare_position(query, step.end).symbol
+  spec bare = without_separators(query)
+  claim to <= bare.size
+  claim to - from == if step.kind == :separator { 0 } else { step.end.symbol - step.start.symbol }
+  claim if step.kind != :separator { bare_step(query, step).typed(bare) == step.typed(query) }
+  claim if is_kept(query, step) { is_step(lattice, bare, bare_step(query, step)) }
+
+  prove query[..step.end.symbol] == query[..step.start.symbol] + step.typed(query)
+  prove query == query[..step.end.symbol] + query[step.end.symbol..]
+  prove without_separators(step.typed(query))
+    == if step.kind == :separator { [] } else { step.typed(query) }
+  prove without_separators(query[..step.end.symbol])
+    == without_separators(query[..step.start.symbol]) + without_separators(step.typed(query))
+  prove bare
+    == without_separators(query[..step.end.symbol]) + without_separators(query[step.end.symbol..])
+  prove bare[from..to] == without_separators(step.typed(query))
+  prove every i in 0..to - from { bare[from + i] == query[step.start.symbol + i] }
+}
