@@ -10,7 +10,7 @@ pub module
 
 import ./core/characters { Character, are_in_order }
 import ./core/lattice { Lattice }
-import ./core/pieces { account_for, is_whole }
+import ./core/pieces { account_for, is_whole, pieces_of }
 import ./core/promises
 import ./core/routes
 import ./core/scores
@@ -94,11 +94,20 @@ pub fn Item.new(table: Table, text: Str) -> Item {
 
 // Returns the best way that the query matches this item, or none if it doesn't.
 pub fn Item.find(self, query: Str) -> Match? {
-  claim result?.score == routes.best(@lattice, characters.split(query))?.score
+  spec symbols = characters.split(query)
+  spec best = routes.best(@lattice, symbols)
+
+  // The score and the pieces both come from the best route.
+  claim result?.score == best?.score
+  claim if best is some(route) {
+    result is some(found) and found.pieces == pieces_of(route.steps, @lattice.characters, symbols)
+  }
+
   claim if query == @text { result is not none }
   claim if result is some(found) { account_for(found.pieces, query.size) }
+  claim if result is some(found) { @points_at_what_matched(symbols, found) }
   claim if result is some(found) {
-    every piece in found.pieces { is_whole(characters.split(query), piece.query) }
+    every piece in found.pieces { is_whole(symbols, piece.query) }
   }
 
   claim if result is some(found) {
@@ -111,10 +120,20 @@ pub fn Item.find(self, query: Str) -> Match? {
 
 fn Item.find_symbols(self, query: [Character]) -> Match? {
   proved require are_in_order(query)
+  claim if result is some(found) { @points_at_what_matched(query, found) }
 
   route = try routes.best(@lattice, query)
   matched = pieces.of_steps(route.steps, @lattice.characters, query)
+  proof pieces.pieces_are_true(@lattice, query, route.start(), route.steps)
   Match { score: route.score, highlights: pieces.highlights(matched), pieces: matched }
+}
+
+spec fn Item.points_at_what_matched(self, query: [Character], found: Match) -> Bool {
+  (every piece in found.pieces { pieces.types_its_text(@lattice, query, piece) })
+    and pieces.skip_no_letter(found.pieces, @lattice.characters)
+    and pieces.cover_the_same(found.highlights, found.pieces)
+    and pieces.are_apart(found.highlights)
+    and (found.highlights.size > 0 or every symbol in query { symbol.role == :separator })
 }
 
 // Returns the text with `before` and `after` around each highlight of one of its matches. Nothing
