@@ -62,6 +62,23 @@ pub fn search(items: [Item], query: Str, limit: Size? = none) -> List<Hit> {
     every j in 0..i { not result[i].found.score.beats(result[j].found.score) }
   }
 
+  // No item is listed twice, and those that tie stay in their order.
+  claim every i in 0..result.size {
+    every j in 0..i {
+      result[j].index != result[i].index
+        and result[j].outranks(result[i].index, result[i].found.score)
+    }
+  }
+
+  // An item is only left out when the limit is reached, by hits that all outrank it.
+  claim if limit is some(count) { result.size <= count }
+  claim every index, item in items {
+    if item.find(query) is some(found) {
+      (any hit in result { hit.index == index })
+        or (result.size == limit and every hit in result { hit.outranks(index, found.score) })
+    }
+  }
+
   claim if limit is none {
     every index, item in items {
       item.find(query) is none or any hit in result { hit.index == index }
@@ -72,7 +89,11 @@ pub fn search(items: [Item], query: Str, limit: Size? = none) -> List<Hit> {
   var hits = List<Hit>()
   for index, item in items {
     invariant every hit in hits {
-      hit.index < items.size and items[hit.index].find_symbols(symbols) == hit.found
+      hit.index < index and items[hit.index].find_symbols(symbols) == hit.found
+    }
+
+    invariant every i in 0..hits.size {
+      every j in 0..i { hits[j].index < hits[i].index }
     }
 
     invariant every i in 0..index {
@@ -85,6 +106,10 @@ pub fn search(items: [Item], query: Str, limit: Size? = none) -> List<Hit> {
   hits.sort_with((a, b) => a.found.score.beats(b.found.score))
   if limit is some(count) { hits.truncate(count) }
   hits
+}
+
+spec fn Hit.outranks(self, index: Int, score: Score) -> Bool {
+  @found.score.beats(score) or (@found.score == score and @index < index)
 }
 
 // Looks up the text's readings. Entries that are added to the table later don't affect the item.
