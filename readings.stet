@@ -164,11 +164,26 @@ spec fn Item.points_at_what_matched(self, query: [Character], found: Match) -> B
 // Returns the text with `before` and `after` around each highlight of one of its matches. Nothing
 // is escaped, so for HTML, build the markup from the highlights yourself.
 pub fn Item.marked(self, found: Match, before: Str = "[", after: Str = "]") -> Text {
+  spec last_end = found.highlights.last()?.end else 0
+  claim result.bytes == with_marks(@text, found.highlights, before, after) + @text.bytes[last_end..]
+
   var marked = "", done = 0
-  for span in found.highlights {
+  for i, span in found.highlights {
+    invariant marked.bytes == with_marks(@text, found.highlights[..i], before, after)
+    invariant done == (found.highlights[..i].last()?.end else 0)
+
     marked.add("{@text[done..span.start]}{before}{@text[span.start..span.end]}{after}")
     done = span.end
   }
 
   marked + @text[done..]
+}
+
+// The text up to the end of the last span, with marks around each span.
+spec fn with_marks(text: [u8], spans: [Span], before: [u8], after: [u8]) -> [u8] {
+  last = spans.last() else return []
+  earlier = spans[..spans.size - 1]
+  plain = text.slice(earlier.last()?.end else 0, last.start) else return []
+  lit = text.slice(last.start, last.end) else return []
+  with_marks(text, earlier, before, after) + plain + before + lit + after
 }
