@@ -20,6 +20,13 @@ pub type Lattice {
 }
 
 pub fn Lattice.new(take characters: List<Character>, take placed: List<Placed>) -> Lattice {
+  claim result.characters == old characters
+  claim every at in 0..result.characters.size {
+    every reading: Frozen<Reading> {
+      result.readings_from(at).has(reading) == (old placed).has(Placed { start: at, reading })
+    }
+  }
+
   placed.sort_by(each => each.start)
   bounds: List<Size> =
     List.filled_by(characters.size + 1, i => placed.partition_point(each => each.start < i))

@@ -1,6 +1,6 @@
 // The user's table of readings, and the search for its words in a text.
 import unicode
-import ./characters { Key }
+import ./characters { Character, Key }
 import ./lattice { Lattice, Placed, Reading }
 
 // How common a reading is, from 0 to 100. A good choice is the percentage of the time that the word
@@ -59,17 +59,99 @@ fn Table.add_word(edit self, word: [Key]) -> Size {
 
 // Finds every word of the table in the text, including those that overlap.
 pub fn lattice_of(table: Table, text: Str) -> Lattice {
-  split = characters.split(text)
-  var placed = List<Placed>()
-  for start in 0..split.size {
-    var node: Size = 0
-    for character in split[start..] {
-      node = table.children.get((node, character.key)) else break
-      for each in table.readings[node] { placed.push(Placed { ..each, start: start + each.start }) }
+  claim result.characters == characters.split(text)
+  claim every at in 0..result.characters.size {
+    every reading: Frozen<Reading> {
+      result.readings_from(at).has(reading) == any start in 0..result.characters.size {
+        table.places(result.characters, start, result.characters.size, Placed {
+          start: at,
+          reading,
+        })
+      }
     }
   }
 
+  split = characters.split(text)
+  var placed = List<Placed>()
+  for start in 0..split.size {
+    invariant every each: Placed {
+      placed.has(each) == any earlier in 0..start { table.places(split, earlier, split.size, each) }
+    }
+
+    table.place_words(edit placed, split, start)
+  }
+
   Lattice.new(split, placed)
+}
+
+// Adds the readings of every word that the text has at `start`.
+fn Table.place_words(self, edit placed: List<Placed>, text: [Character], start: Size) {
+  claim every each: Placed {
+    placed.has(each) == ((old placed).has(each) or @places(text, start, text.size, each))
+  }
+
+  var node: Size = 0
+  for at in start..text.size {
+    invariant @node_of(word_at(text, start, at)) == node
+    invariant every each: Placed {
+      placed.has(each) == ((old placed).has(each) or @places(text, start, at, each))
+    }
+
+    prove word_at(text, start, at + 1) == word_at(text, start, at) + [text[at].key]
+    prove @node_of(word_at(text, start, at + 1)) == @children.get((node, text[at].key))
+    proof no_longer_word(self, text, start, at + 1, text.size)
+    node = @children.get((node, text[at].key)) else return
+    spec before = placed
+    for i, entry in @readings[node] {
+      invariant every each: Placed {
+        placed.has(each) == (before.has(each) or has_shifted(@readings[node][..i], start, each))
+      }
+
+      placed.push(Placed { ..entry, start: start + entry.start })
+    }
+  }
+}
+
+// The readings that have been added for just this word.
+spec fn Table.readings_of(self, word: [Key]) -> [Placed] {
+  if @node_of(word) is some(node) and node < @readings.size { @readings[node] } else { [] }
+}
+
+// `placed` is a reading of a word that the text has at `start`, and that ends by `limit`.
+spec fn Table.places(self, text: [Character], start: Int, limit: Int, placed: Placed) -> Bool {
+  any end in start + 1..limit + 1 {
+    has_shifted(@readings_of(word_at(text, start, end)), start, placed)
+  }
+}
+
+spec fn has_shifted(readings: [Placed], shift: Int, placed: Placed) -> Bool {
+  any each in readings {
+    each.start + shift == placed.start and each.reading == placed.reading
+  }
+}
+
+spec fn word_at(text: [Character], start: Int, end: Int) -> [Key] {
+  opaque
+  if 0 <= start <= end <= text.size { text[start..end].map(character => character.key) } else { [] }
+}
+
+spec fn Table.node_of(self, word: [Key]) -> Size? {
+  last = word.last() else return 0
+  parent = try @node_of(word[..word.size - 1])
+  @children.get((parent, last))
+}
+
+proof fn no_longer_word(table: Table, text: [Character], start: Size, stop: Int, limit: Int) {
+  decreases limit
+  require start <= stop <= limit <= text.size
+  claim if table.node_of(word_at(text, start, stop)) is none {
+    every end in stop..limit + 1 { table.node_of(word_at(text, start, end)) is none }
+  }
+
+  if limit > stop {
+    no_longer_word(table, text, start, stop, limit - 1)
+    prove word_at(text, start, limit) == word_at(text, start, limit - 1) + [text[limit - 1].key]
+  }
 }
 
 data Entry { word: List<Key>, readings: List<Placed> }
