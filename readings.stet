@@ -114,6 +114,8 @@ spec fn Hit.outranks(self, index: Int, score: Score) -> Bool {
 
 // Looks up the text's readings. Entries that are added to the table later don't affect the item.
 pub fn Item.new(table: Table, text: Str) -> Item {
+  claim result.text == text and identical(result.lattice, tables.lattice_of(table, text))
+
   Item { text, lattice: tables.lattice_of(table, text) }
 }
 

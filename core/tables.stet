@@ -3,6 +3,8 @@ import unicode
 import ./characters { Character, Key }
 import ./lattice { Lattice, Placed, Reading }
 
+part table_proofs
+
 // How common a reading is, from 0 to 100. A good choice is the percentage of the time that the word
 // is read that way.
 pub type Commonness = Int where 0 <= it <= 100
@@ -20,14 +22,22 @@ EntryError is Shown {
   }
 }
 
+// The node that follows each node and key.
+type Children = Map<(Size, Key), Size>
+
 // The words are kept in a trie, whose root is node 0.
 pub type Table {
-  children: Map<(Size, Key), Size>,
+  children: Children,
   // For each node, the readings of the word that ends there, placed from the start of that word.
   readings: List<List<Placed>>,
 }
+  claim is_tree(@children, @readings.size)
 
-pub fn Table.new() -> Table { Table { children: Map(), readings: [[]] } }
+pub fn Table.new() -> Table {
+  claim every word: List<Key> { result.readings_of(word).is_empty() }
+
+  Table { children: Map(), readings: [[]] }
+}
 
 // Adds one reading of a character or a word. Spaces divide the reading into syllables.
 //
@@ -41,17 +51,45 @@ pub fn Table.add(edit self, word: Str, reading: Str, commonness: Commonness = 10
     fails EntryError {
   claim if fails { identical(self, old self) }
 
-  entry = place_syllables(word, unicode.words(reading), commonness)
+  // The word gains the entry's readings and loses none, and no other word changes.
+  claim if parse_entry(word, reading, commonness) returns entry {
+    succeeds and every other: List<Key> {
+      @readings_of(other)
+        == (old self).readings_of(other) + if other == entry.word { entry.readings } else { [] }
+    }
+  }
+
+  entry = parse_entry(word, reading, commonness)
   node = @add_word(entry.word)
+  prove every other: List<Key> { other == entry.word or node_of(@children, other) != node } by {
+    words_have_their_own_nodes(@children, @readings.size, other, entry.word)
+  }
+
   @readings[node].append(entry.readings)
 }
 
 // Returns the node at which the word ends.
 fn Table.add_word(edit self, word: [Key]) -> Size {
+  claim node_of(@children, word) == result
+  claim every other: List<Key> { @readings_of(other) == (old self).readings_of(other) }
+
   var node: Size = 0
-  for key in word {
+  for i, key in word {
+    invariant is_tree(@children, @readings.size) and node < @readings.size
+    invariant node_of(@children, word[..i]) == node
+    invariant extends(@children, old @children, old @readings.size)
+    invariant (old @readings).is_prefix_of(@readings)
+    invariant every added in @readings[old @readings.size..] { added.is_empty() }
+
+    spec before = @children
+    spec size = @readings.size
     node = @children.get_or_insert((node, key), @readings.size)
     if node == @readings.size { @readings.push([]) }
+    proof old_words_stay(@children, before, size, word[..i])
+  }
+
+  prove every other: List<Key> { @readings_of(other) == (old self).readings_of(other) } by {
+    old_words_stay(@children, old @children, old @readings.size, other)
   }
 
   node
@@ -92,13 +130,13 @@ fn Table.place_words(self, edit placed: List<Placed>, text: [Character], start: 
 
   var node: Size = 0
   for at in start..text.size {
-    invariant @node_of(word_at(text, start, at)) == node
+    invariant node_of(@children, word_at(text, start, at)) == node
     invariant every each: Placed {
       placed.has(each) == ((old placed).has(each) or @places(text, start, at, each))
     }
 
     prove word_at(text, start, at + 1) == word_at(text, start, at) + [text[at].key]
-    prove @node_of(word_at(text, start, at + 1)) == @children.get((node, text[at].key))
+    prove node_of(@children, word_at(text, start, at + 1)) == @children.get((node, text[at].key))
     proof no_longer_word(self, text, start, at + 1, text.size)
     node = @children.get((node, text[at].key)) else return
     spec before = placed
@@ -112,51 +150,10 @@ fn Table.place_words(self, edit placed: List<Placed>, text: [Character], start: 
   }
 }
 
-// The readings that have been added for just this word.
-spec fn Table.readings_of(self, word: [Key]) -> [Placed] {
-  if @node_of(word) is some(node) and node < @readings.size { @readings[node] } else { [] }
-}
-
-// `placed` is a reading of a word that the text has at `start`, and that ends by `limit`.
-spec fn Table.places(self, text: [Character], start: Int, limit: Int, placed: Placed) -> Bool {
-  any end in start + 1..limit + 1 {
-    has_shifted(@readings_of(word_at(text, start, end)), start, placed)
-  }
-}
-
-spec fn has_shifted(readings: [Placed], shift: Int, placed: Placed) -> Bool {
-  any each in readings {
-    each.start + shift == placed.start and each.reading == placed.reading
-  }
-}
-
-spec fn word_at(text: [Character], start: Int, end: Int) -> [Key] {
-  opaque
-  if 0 <= start <= end <= text.size { text[start..end].map(character => character.key) } else { [] }
-}
-
-spec fn Table.node_of(self, word: [Key]) -> Size? {
-  last = word.last() else return 0
-  parent = try @node_of(word[..word.size - 1])
-  @children.get((parent, last))
-}
-
-proof fn no_longer_word(table: Table, text: [Character], start: Size, stop: Int, limit: Int) {
-  decreases limit
-  require start <= stop <= limit <= text.size
-  claim if table.node_of(word_at(text, start, stop)) is none {
-    every end in stop..limit + 1 { table.node_of(word_at(text, start, end)) is none }
-  }
-
-  if limit > stop {
-    no_longer_word(table, text, start, stop, limit - 1)
-    prove word_at(text, start, limit) == word_at(text, start, limit - 1) + [text[limit - 1].key]
-  }
-}
-
 data Entry { word: List<Key>, readings: List<Placed> }
 
-fn place_syllables(word: Str, syllables: [Str], commonness: Commonness) -> Entry fails EntryError {
+fn parse_entry(word: Str, written: Str, commonness: Commonness) -> Entry fails EntryError {
+  syllables = unicode.words(written)
   if syllables.is_empty() { fail :empty_reading }
   parts = if syllables.size == 1 { [characters.keys(word)] } else { parts_of(word) }
   if word.is_empty() or parts.any(part => part.is_empty()) { fail :empty_word }
