@@ -131,6 +131,14 @@ test "a separator that stands for nothing leaves the score as it was" {
   expect score("《「あおい」》", each(" aoi", "--a o i")) == score("《「あおい」》", "aoi")
 }
 
+test "of two full readings, a separator may favor either" {
+  // A space that matches the text's own leaves less unmatched.
+  expect score("あ お", "a o").beats(score("あ お", "ao"))
+
+  // A space rules out 先, which leaves the rarer 西安.
+  expect score("西安先", "xian").beats(score("西安先", "xi an"))
+}
+
 fn ranked(texts: [Text], query: Str, limit: Size? = none) -> Text {
   items = texts.map(text => item(text))
   search(items, query, limit).map(hit => items[hit.index].marked(hit.found)).join(" ")

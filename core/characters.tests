@@ -47,6 +47,15 @@ test "a full-width character has the key and the role of its ASCII form" {
   }
 }
 
+test "an invisible code point is dropped from a character, and is optional by itself" {
+  for invisible in ["\u{fe00}", "\u{fe0f}", "\u{200d}", "\u{e01ef}"] {
+    expect keys("神{invisible}❤{invisible}") == keys("神❤")
+  }
+
+  alone: Char = each('\u{ad}', '\u{200b}', '\u{200e}', '\u{fe0f}', '\u{feff}')
+  expect split("{alone}") is [only] and only.key == :single(alone) and only.role == :punctuation
+}
+
 test "marks that make another letter still count" {
   expect keys("a\u{20dd}") != keys("a")
   expect keys("が") != keys("か")
@@ -57,7 +66,7 @@ test "marks that make another letter still count" {
 test "letters and digits have to be typed, and the rest needn't be" {
   expect split("a7北の々\u{e000}").all(character => character.role == :letter)
   expect split("·《!☆ーｰ™\u{200b}").all(character => character.role == :punctuation)
-  expect split(" \u{3000}\r\n'’＇-－").all(character => character.role == :separator)
+  expect split(" \u{a0}\u{2009}\u{3000}\r\n'’＇-－").all(character => character.role == :separator)
 }
 
 test "the only separators in ASCII are spaces, the apostrophe and the hyphen" {

@@ -9,6 +9,10 @@ test "each line is added as an entry" {
   expect parse(lines + "C# csharp\n1% yi") == expected
 }
 
+test "a comment runs from its first # to the end of the line" {
+  expect parse("北 bei # north, #1 20%") == parse("北 bei")
+}
+
 test "a bad line is reported by its number" {
   percent = each("101%", "-1%", "0.5%", "%", "99999999999999999999%")
   expect parse("北 bei\n\n行 hang {percent}") fails LineError { line: 3, problem: :bad_commonness }

@@ -27,6 +27,19 @@ test "a word's syllables apply only where the whole word is" {
   expect found(table, "行银").is_empty()
 }
 
+test "a character takes one syllable, however many code points it has" {
+  var table = Table.new()
+  table.add("葛\u{e0100}か\u{3099}", "kuzu ga")
+  expect found(table, "葛が") == ["0..1 kuzu 0", "1..2 ga 0"]
+}
+
+test "every degree of commonness is kept" {
+  commonness = each(0..101)
+  var table = Table.new()
+  table.add("行", "xing", commonness)
+  expect found(table, "行") == ["0..1 xing {100 - commonness}"]
+}
+
 test "words that overlap are all found" {
   var table = Table.new()
   table.add("今日", "kyou", 90)
