@@ -91,17 +91,12 @@ proof fn completeness_of(lattice: Lattice, query: [Character], start: Int, route
   if route.last() is some(last) {
     completeness_of(lattice, query, start, route[..route.size - 1])
     marks_of_step(lattice, query, last)
-    prove query[..typed] == query[..last.start.symbol] + last.typed(query)
   }
 }
 
 proof fn marks_of_step(lattice: Lattice, query: [Character], step: Step) {
   require is_step(lattice, query, step)
   claim marks_in(query, step) <= most_marks(lattice, step.typed(query))
-
-  if step.kind == :full {
-    prove every symbol in step.typed(query) { is_in_a_reading(lattice, symbol) }
-  }
 }
 
 // The initials are the same query, or else they can't reach the route's score.
@@ -117,7 +112,6 @@ proof fn initials_offer_less(lattice: Lattice, query: [Character], start: Int, r
   if route.last() is some(last) {
     initials_offer_less(lattice, query, start, route[..route.size - 1])
     initial_offers_less(lattice, query, last)
-    prove query[..typed] == query[..last.start.symbol] + last.typed(query)
   }
 }
 
@@ -133,8 +127,6 @@ proof fn initial_offers_less(lattice: Lattice, query: [Character], step: Step) {
     complete_in(query, step),
     marks_in(query, step),
   )
-
-  if full.size > 1 { prove full == full.first_items(1) + full[1..] }
 }
 
 spec fn offers_less(

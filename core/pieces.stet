@@ -18,7 +18,6 @@ pub fn of_steps(steps: [Step], text: [Character], query: [Character]) -> List<Pi
 
   var pieces = List<Piece>()
   for i, step in steps {
-    invariant pieces == pieces_of(steps[..i], text, query)
     invariant if pieces.last() is some(last) {
       any count in 0..text.size + 1 {
         count <= steps[i - 1].end.character and last.text.end == offset_after(text, count)

@@ -19,10 +19,16 @@ pub fn separators_add_nothing(
   claim result is some(found)
     and not total_of(lattice.characters.size, spaced, start, route).is_above(exact(found.score))
 
-  proof bare_route_scores_the_same(lattice, spaced, start, route)
   spec total = total_of(lattice.characters.size, spaced, start, route)
-  prove is_match(lattice, bare, total.leading, bare_route(spaced, route))
-  prove total_of(lattice.characters.size, bare, total.leading, bare_route(spaced, route)) == total
+
+  // This is in the form that `best` speaks of, which keeps the proof quick.
+  prove any other: List<Step> {
+    is_match(lattice, bare, total.leading, other)
+      and total_of(lattice.characters.size, bare, total.leading, other) == total
+  } by {
+    bare_route_scores_the_same(lattice, spaced, start, route)
+  }
+
   routes.best(lattice, bare)
 }
 
@@ -100,14 +106,6 @@ proof fn bare_step_types_the_same(lattice: Lattice, query: [Character], step: St
   claim if step.kind != :separator { bare_step(query, step).typed(bare) == step.typed(query) }
   claim if is_kept(query, step) { is_step(lattice, bare, bare_step(query, step)) }
 
-  prove query[..step.end.symbol] == query[..step.start.symbol] + step.typed(query)
-  prove query == query[..step.end.symbol] + query[step.end.symbol..]
   prove without_separators(step.typed(query))
     == if step.kind == :separator { [] } else { step.typed(query) }
-  prove without_separators(query[..step.end.symbol])
-    == without_separators(query[..step.start.symbol]) + without_separators(step.typed(query))
-  prove bare
-    == without_separators(query[..step.end.symbol]) + without_separators(query[step.end.symbol..])
-  prove bare[from..to] == without_separators(step.typed(query))
-  prove every i in 0..to - from { bare[from + i] == query[step.start.symbol + i] }
 }

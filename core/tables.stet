@@ -131,11 +131,12 @@ fn Table.place_words(self, edit placed: List<Placed>, text: [Character], start: 
   var node: Size = 0
   for at in start..text.size {
     invariant node_of(@children, word_at(text, start, at)) == node
+
+    // Just the words that end by `at` have been placed.
     invariant every each: Placed {
       placed.has(each) == ((old placed).has(each) or @places(text, start, at, each))
     }
 
-    prove word_at(text, start, at + 1) == word_at(text, start, at) + [text[at].key]
     prove node_of(@children, word_at(text, start, at + 1)) == @children.get((node, text[at].key))
     proof no_longer_word(self, text, start, at + 1, text.size)
     node = @children.get((node, text[at].key)) else return
