@@ -67,16 +67,22 @@ Results are ordered by these, each of which breaks the ties of the one before. I
 5. The match starts earlier.
 
 ## Speed
-A query over 100,000 titles of ten characters takes about a tenth of a second. The combinations of readings are never listed. At worst, the time and memory for an item grow with its length times the query's, as when one character is repeated: 1,000 of those against 2,000 keystrokes take about 2 seconds and 100 MB. The package sets no limit on either length, so a server should.
+A query over 100,000 titles of ten characters takes about a tenth of a second. The combinations of readings are never listed. At worst, the time and memory for an item grow with its length times the query's, as when one character is repeated: 1,000 of those against 2,000 keystrokes take about 2 seconds and 150 MB. The package sets no limit on either length, so a server should.
 
 ## What's proved, and what's tested
 Proved, for every call that returns:
-- The pieces of a match cover the query in order, with no gap or overlap.
-- Typing an item's own text finds it.
-- A query that can match with nothing shortened scores above every query with fewer letters on that item, such as its initials.
-- Highlights begin and end between characters, as the package split them.
-- Given the readings that were found in an item, no match is missed or made up, and the item gets the best one's score.
-- Each hit of a search is its item's best match, and no hit comes after a worse one. With no limit, every item that matches is there.
-- An entry that's refused leaves the table as it was.
+- **Table.** An entry adds its readings to its own word, takes none away, and changes no other word. One that's refused leaves the table as it was. An item gets the readings of every table word that's in it, and no others.
+- **Matches.** Given those readings, no match is missed or made up, and the item gets the best one's score and pieces. Typing an item's own text finds it.
+- **Pieces.** They cover the query in order, with no gap or overlap. Each is an allowed way to type the characters that it points at, and no letter or digit of the text lies between two of them.
+- **Highlights.** They cover just the pieces' text, in order and with neighbors joined, and begin and end between characters. There's at least one, unless the query is only separators (spaces, apostrophes and hyphens). `marked` returns the text with your marks around each.
+- **Initials.** A query that can match with nothing shortened scores above every query with fewer letters and digits on that item, whatever separators or punctuation either has. So `aoino` beats `a o i n`.
+  - It never scores below its own initials with the same separators, even if they have as many letters, as those of `きー` do. This leaves out a query that has an apostrophe or hyphen between characters when one of the item's readings has that mark too.
+  - If none of a match's separators stands for anything in the text, the query without them scores at least as well.
+  - Two full readings that differ only in their separators needn't tie, as NOTES.md explains.
+- **Search.** Each hit is its item's best match, and no item is listed twice. No hit comes after a worse one, and ties stay in order. There are at most `limit` hits, and an item that matches is only left out if that many rank above it.
 
-Only tested: splitting and comparing characters, reading a table and finding its words in a text, that the pieces and highlights point at just the characters that matched, that a search lists each item once and keeps ties in order, that a limit keeps the best, and speed. tests/model.tests compares the package with a model that does list every combination. Indexes and arithmetic are checked at run time.
+The proofs take two things as given, which are only tested:
+- How a text is split into characters, which of those count as the same, and which are letters, punctuation or separators. The tests try every capital letter, every katakana that has a hiragana, the accents from U+0300 to U+036F, and all of full-width ASCII.
+- How an entry or a table's text becomes a word and its readings: syllables, tones, ü, the marks that may be left off, commonness, and which entries are refused.
+
+tests/model.tests compares the package with a model that does list every combination, on tables, texts and queries in mixed case, width, accents and kana. Speed is only tested too. Indexes and arithmetic are checked at run time.
