@@ -20,16 +20,18 @@ pub fn separators_add_nothing(
     and not total_of(lattice.characters.size, spaced, start, route).is_above(exact(found.score))
 
   spec total = total_of(lattice.characters.size, spaced, start, route)
-
-  // This is in the form that `best` speaks of, which keeps the proof quick.
-  prove any other: List<Step> {
-    is_match(lattice, bare, total.leading, other)
-      and total_of(lattice.characters.size, bare, total.leading, other) == total
-  } by {
-    bare_route_scores_the_same(lattice, spaced, start, route)
-  }
-
+  proof bare_route_scores_the_same(lattice, spaced, start, route)
+  proof best_is_no_worse(lattice, bare, total.leading, bare_route(spaced, route))
   routes.best(lattice, bare)
+}
+
+proof fn best_is_no_worse(lattice: Lattice, query: [Character], start: Int, route: [Step]) {
+  require is_match(lattice, query, start, route)
+  require query.size <= 1 << 48 and route.size <= 1 << 48  // Every real list fits.
+  claim if routes.best(lattice, query) returns best {
+    best is some(found)
+      and not total_of(lattice.characters.size, query, start, route).is_above(exact(found.score))
+  }
 }
 
 spec fn without_separators(query: [Character]) -> [Character] {
