@@ -16,7 +16,7 @@ fn chars_in(first: Int, last: Int) -> List<Char> {
   List.filled_by(last - first + 1, i => first + i).filter_map(code => Char.of(u32(code)))
 }
 
-test "every katakana that has a hiragana is the same as it, and as no other" {
+test "each of these katakana is the same as its hiragana, and as no other" {
   katakana = "ァアィイゥウェエォオカガキギクグケゲコゴサザシジスズセゼソゾ"
     + "タダチヂッツヅテデトドナニヌネノハバパヒビピフブプヘベペホボポ"
     + "マミムメモャヤュユョヨラリルレロヮワヰヱヲンヴヵヶヽヾ"
