@@ -65,6 +65,14 @@ test "a separator in the query can only come between characters" {
   expect shown("先", "xi'an") is none
 }
 
+test "an apostrophe or a hyphen matches, whichever form of it the table or the keyboard has" {
+  text =
+    Item.new(parse_table("禁煙 kin’en\n恋愛 ren'ai\n新大阪 shin\u{2010}osaka"), "禁煙恋愛新大阪")
+  expect text.find(each("kin'en", "ren’ai", "shin-osaka", "shinosaka")) is not none
+  expect shown("西安", each("xi‘an", "xiʼan")) == "[西安]"
+  expect shown("Hawaiʻi", "hawaii") == "[Hawai]ʻ[i]"
+}
+
 test "the pieces say what each part of the query stands for" {
   expect item("老北京大学").find("bei j大")?.pieces == some([
     Piece { kind: :full, query: Span { start: 0, end: 3 }, text: Span { start: 3, end: 6 } },
