@@ -81,6 +81,14 @@ test "the only separators in ASCII are spaces, the apostrophe and the hyphen" {
   }
 }
 
+test "whatever counts as the same as a separator is one" {
+  separators = keys(" '-")
+  for code in chars_in(0, 0x1_ffff) {
+    character = split("{code}")[0]
+    expect (character.role == :separator) == (code.is_space() or separators.has(character.key))
+  }
+}
+
 test "the characters of any text cover all of it" (text: Text) {
   characters = split(text)
   expect offset_after(characters, characters.size) == text.size

@@ -7,7 +7,7 @@ import readings { Item, Kind, Match, Score, Table }
 // readings are made of one pair of sounds.
 const sound_pairs: List<List<Text>> = [["a", "b"], ["u", "v"], ["д", "ゖ"], ["ぁ", "ゔ"]]
 const words: List<Text> = ["甲", "乙", "丙\u{20dd}"]
-const separators: List<Text> = [" ", "'", "’", "-"]
+const separators: List<Text> = [" ", "'", "-"]
 const punctuation: List<Text> = ["·", "🇯🇵", "ー"]
 const optional: List<Text> = separators + punctuation
 const tone = "3"
@@ -25,8 +25,8 @@ table other_forms(plain: Str) -> List<Text> {
   "甲" => ["甲\u{e0100}"]
   "3"  => ["３"]
   " "  => ["\u{3000}"]
-  "'"  => ["＇"]
-  "-"  => ["－"]
+  "'"  => ["＇", "’", "‘", "ʼ", "ʻ"]
+  "-"  => ["－", "﹣", "\u{2010}", "\u{2011}"]
   "ー" => ["ｰ"]
   else => []
 }
@@ -86,7 +86,7 @@ fn random_syllable(edit rng: Rng, sounds: [Text]) -> List<Text> {
   var syllable: List<Text> = some_of(edit rng, sounds, 1, 3)
     .map(sound => if sound == "u" and rng.chance(0.5) { "ü" } else { sound })
   if rng.chance(0.3) {
-    syllable = with_strays(edit rng, syllable, ["'", "’", "-", "ー"], 2)
+    syllable = with_strays(edit rng, syllable, ["'", "-", "ー"], 2)
   }
 
   if rng.chance(0.2) { syllable.push(tone) }
