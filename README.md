@@ -54,7 +54,7 @@ A `Match` has a `score`, its `highlights`, and the `pieces` that say what each p
 People may leave off a reading's tone marks, tone number, apostrophes and hyphens, and may type ü as u or v. Readings can be in any script. None is built in, so kana need entries too, though one entry serves both hiragana and katakana.
 
 ## Matching and ranking
-- A character is what a person sees as one, with its accents or variation selector. Case, width, accents on Latin letters and the kind of kana make no difference.
+- A character is what a person sees as one, with its accents or variation selector. Case, width, accents on Latin letters, the kind of kana and the form of an apostrophe or a hyphen make no difference.
 - A reading can be shortened to any beginning of it: `z`, `zh` or `zhon` for zhong.
 - A match can start anywhere, and may pass over spaces, punctuation, symbols and ー, but not over letters or digits.
 - The query may have spaces, apostrophes and hyphens between characters. `xi'an` finds 西安, and not 先.

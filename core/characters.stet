@@ -23,7 +23,8 @@ pub fn split(text: Str) -> List<Character> {
 
     grapheme = graphemes.next() else panic("graphemes cover all of a text")
     end += grapheme.size
-    characters.push(Character { key: key_of(grapheme), role: role_of(first_char(grapheme)), end })
+    key = key_of(grapheme)
+    characters.push(Character { key, role: role_of(key, first_char(grapheme)), end })
   }
 
   characters
@@ -48,8 +49,11 @@ pub spec fn is_between(characters: [Character], offset: Int) -> Bool {
   offset == 0 or any character in characters { character.end == offset }
 }
 
-fn role_of(first: Char) -> Role {
-  if first.is_space() or first is '\'' | '’' | '＇' | '-' | '－' { return :separator }
+// Returns true for every form of apostrophe and hyphen.
+pub fn is_joiner(key: Key) -> Bool { key is :single('\'' | '-') }
+
+fn role_of(key: Key, first: Char) -> Role {
+  if first.is_space() or is_joiner(key) { return :separator }
 
   // Unicode calls the long vowel mark a letter, but people type ラーメン as "ramen".
   is_silent = first is 'ー' | 'ｰ'
@@ -71,7 +75,8 @@ fn key_of(grapheme: Str) -> Key {
 }
 
 // Drops the differences that plain keystrokes don't show: case, width, accents on Latin letters,
-// variation selectors, and katakana against hiragana. Other marks stay, so か isn't が.
+// variation selectors, the forms of apostrophe and hyphen, and katakana against hiragana. Other
+// marks stay, so か isn't が.
 fn fold(grapheme: Str) -> Text {
   parts = unicode.nfkd(grapheme)
   is_latin = first_char(parts) is 'a'..='z' | 'A'..='Z'
@@ -79,15 +84,23 @@ fn fold(grapheme: Str) -> Text {
   for part in parts.chars {
     is_accent = is_latin and part is '\u{300}'..='\u{36f}'
     if folded.is_empty() or not (is_accent or unicode.is_default_ignorable(part)) {
-      folded.push_char(to_hiragana(unicode.fold_char(part)))
+      folded.push_char(plain_form(part))
     }
   }
 
   unicode.nfc(folded)
 }
 
+fn plain_form(part: Char) -> Char {
+  match part {
+    '‘' | '’' | '\u{2bb}' | '\u{2bc}' => '\''
+    '\u{2010}' => '-'
+    'ァ'..='ヶ' | 'ヽ' | 'ヾ' => to_hiragana(part)
+    else => unicode.fold_char(part)
+  }
+}
+
 fn to_hiragana(kana: Char) -> Char {
-  if kana is not 'ァ'..='ヶ' | 'ヽ' | 'ヾ' { return kana }
   Char.of(u32(Int(kana) - Int('ァ') + Int('ぁ')))
     else panic("each of these katakana has a hiragana")
 }

@@ -1,6 +1,6 @@
 // The user's table of readings, and the search for its words in a text.
 import unicode
-import ./characters { Character, Key }
+import ./characters { Character, Key, is_joiner }
 import ./lattice { Lattice, Placed, Reading }
 
 part table_proofs
@@ -199,5 +199,3 @@ fn without_tone_number(keys: [Key]) -> [Key] {
 }
 
 fn is_digit(key: Key) -> Bool { key is :single('0'..='9') }
-
-fn is_joiner(key: Key) -> Bool { key is :single('\'' | '’' | '-') }
