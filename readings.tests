@@ -42,6 +42,11 @@ test "full readings, initials and characters can be mixed" {
   expect shown("北京大学", query) == "[北京大学]"
 }
 
+test "plain keys find a Latin letter that has a stroke" {
+  expect Item.new(parse_table("東 đông"), "東").find("dong") is not none
+  expect shown("Łódź", "lodz") == "[Łódź]"
+}
+
 test "a match can be anywhere in the text, but has no holes" {
   expect shown("北京大学", "jingda") == "北[京大]学"
   expect shown("北京大学", each("beida", "jingbei", "eijing", "beijingg")) is none
