@@ -1,3 +1,5 @@
+import text_search
+
 test "a character is what a person sees, however many code points it has" {
   expect split("a北e\u{301}🇯🇵葛\u{e0100}").map(character => character.end) == [1, 4, 7, 15, 22]
   expect split("👨‍👩‍👧").size == 1
@@ -38,6 +40,14 @@ test "every accent on a Latin letter is dropped" {
   expect keys("ąşőạơẵĄŻźÅ") == keys("asoaoaazza")
   letter = each("a", "z", "A", "Z")
   for accent in chars_in(0x300, 0x36f) { expect keys("{letter}{accent}") == keys(letter) }
+}
+
+test "any Latin letter ignores an accent, and is typed as the plain letter that it's built on" {
+  for letter in chars_in(0, 0x1_ffff).filter(code => unicode.script(code) == :latin) {
+    plain = text_search.fold("{letter}")
+    if plain.size == 1 { expect keys("{letter}") == keys(plain) }
+    expect keys("{letter}\u{301}") == keys("{letter}")
+  }
 }
 
 test "a full-width character has the key and the role of its ASCII form" {

@@ -15,7 +15,7 @@ const tone = "3"
 // The model only sees plain characters, and the package is given any of their forms.
 table other_forms(plain: Str) -> List<Text> {
   "a"  => ["A", "ａ", "ā", "Ą", "a\u{30c}"]
-  "b"  => ["B", "Ｂ", "ḇ"]
+  "b"  => ["B", "Ｂ", "ḇ", "ƀ", "Ƀ\u{301}"]
   "u"  => ["ù", "Ų"]
   "ü"  => ["Ü", "ǚ", "u\u{308}"]
   "д"  => ["Д"]
