@@ -82,7 +82,7 @@ Proved, for every call that returns:
 - **Search.** Each hit is its item's best match, and no item is listed twice. No hit comes after a worse one, and ties stay in order. There are at most `limit` hits, and an item that matches is only left out if that many rank above it.
 
 The proofs take two things as given, which are only tested:
-- How a text is split into characters, which of those count as the same, and which are letters, punctuation or separators. The tests try every capital letter, the katakana from ァ to ヶ, the accents from U+0300 to U+036F, and all of full-width ASCII.
+- How a text is split into characters, which of those count as the same, and which are letters, punctuation or separators. The tests try every capital letter, every Latin letter, the katakana from ァ to ヶ, the accents from U+0300 to U+036F, and all of full-width ASCII.
 - How an entry or a table's text becomes a word and its readings: syllables, tones, ü, the marks that may be left off, commonness, and which entries are refused.
 
 tests/model.tests compares the package with a model that does list every combination, on tables, texts and queries in mixed case, width, accents and kana. Speed is only tested too. Indexes and arithmetic are checked at run time.

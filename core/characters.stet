@@ -1,5 +1,6 @@
 // Splits text into the characters that a person sees, and says which of them count as the same.
 // Items, queries and readings all go through here, so they always agree.
+import text_search
 import unicode
 
 // What a character is compared by. Nearly every key is one code point, and needs no allocation.
@@ -78,11 +79,11 @@ fn key_of(grapheme: Str) -> Key {
 // variation selectors, the forms of apostrophe and hyphen, and katakana against hiragana. Other
 // marks stay, so か isn't が.
 fn fold(grapheme: Str) -> Text {
-  parts = unicode.nfkd(grapheme)
-  is_latin = first_char(parts) is 'a'..='z' | 'A'..='Z'
+  parts = unicode.nfkd(with_plain_letter(grapheme))
+  drops_accents = is_latin(first_char(grapheme)) or is_latin(first_char(parts))
   var folded = ""
   for part in parts.chars {
-    is_accent = is_latin and part is '\u{300}'..='\u{36f}'
+    is_accent = drops_accents and part is '\u{300}'..='\u{36f}'
     if folded.is_empty() or not (is_accent or unicode.is_default_ignorable(part)) {
       folded.push_char(plain_form(part))
     }
@@ -90,6 +91,17 @@ fn fold(grapheme: Str) -> Text {
 
   unicode.nfc(folded)
 }
+
+// Unicode doesn't take letters such as đ and ł apart, though they're typed as d and l. One that's
+// typed as two letters, such as æ, stays as it is.
+fn with_plain_letter(grapheme: Str) -> Text {
+  letter = first_char(grapheme)
+  if not is_latin(letter) { return grapheme }
+  plain = text_search.fold("{letter}")
+  if plain.size == 1 { plain + grapheme[letter.utf8_size()..] } else { grapheme }
+}
+
+fn is_latin(letter: Char) -> Bool { unicode.script(letter) == :latin }
 
 fn plain_form(part: Char) -> Char {
   match part {
