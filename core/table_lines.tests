@@ -9,6 +9,10 @@ test "each line is added as an entry" {
   expect parse(lines + "C# csharp\n1% yi") == expected
 }
 
+test "a byte order mark isn't part of a word, even where two files were joined" {
+  expect parse("北 bei\n\u{feff}京 jing") == parse("北 bei\n京 jing")
+}
+
 test "a comment runs from its first # to the end of the line" {
   expect parse("北 bei # north, #1 20%") == parse("北 bei")
 }
