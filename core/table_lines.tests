@@ -13,6 +13,13 @@ test "a byte order mark isn't part of a word, even where two files were joined" 
   expect parse("北 bei\n\u{feff}京 jing") == parse("北 bei\n京 jing")
 }
 
+test "a line means the same wherever it is in the text" {
+  start = each("", " ", "\u{feff}", "\u{feff} ")
+  line = start + each("", "# two words", "行 hang 20%", "银行 yin hang")
+  earlier = each("\n", "\r\n", "\u{feff}# A title\n")
+  expect parse(earlier + line) == parse(line)
+}
+
 test "a comment runs from its first # to the end of the line" {
   expect parse("北 bei # north, #1 20%") == parse("北 bei")
 }
