@@ -18,7 +18,7 @@ LineError is Shown {
 
 pub fn parse(text: Str) -> Table fails LineError {
   var table = Table.new()
-  for index, line in text.trim_prefix("\u{feff}").lines() {
+  for index, line in text.lines() {
     add_line(edit table, line) catch problem { fail LineError { line: index + 1, problem } }
   }
 
@@ -26,7 +26,8 @@ pub fn parse(text: Str) -> Table fails LineError {
 }
 
 fn add_line(edit table: Table, line: Str) fails LineProblem {
-  var fields = unicode.words(line)
+  // Any line may begin with a byte order mark, since the text may be several files joined.
+  var fields = unicode.words(line.trim_prefix("\u{feff}"))
   if fields.find_where(field => field.starts_with("#")) is some(comment) {
     fields.truncate(comment)
   }
