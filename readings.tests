@@ -139,6 +139,13 @@ test "a full reading beats initials that only leave off its punctuation" {
   expect score("んあのna", "n'a").beats(score("んあのna", each("na", "n a")))
 }
 
+test "initials don't win by a hyphen that happens to complete another reading" {
+  text = Item.new(parse_table("鍵 きー 10%\n木 き-\n絵 え"), "鍵絵と木絵")
+  expect text.find("きー-え") is some(full)
+    and text.find("き-え") is some(initials)
+    and full.score.beats(initials.score)
+}
+
 test "a separator that stands for nothing leaves the score as it was" {
   expect score("あおい", each("a o i", " aoi ", "a'o-i")) == score("あおい", "aoi")
   expect score("《「あおい」》", each(" aoi", "--a o i")) == score("《「あおい」》", "aoi")
