@@ -2,12 +2,13 @@
 import ./characters { Character }
 import ./lattice { Lattice }
 import ./routes
-import ./scores { complete_in, letters_in, marks_in, total_of }
+import ./scores { complete_in, letters_in, marks_in, punctuation_in, total_of }
 import ./steps { Step, is_match, is_route, is_step }
 
 // `route` is any way to match `full` that shortens nothing. That beats every query with fewer
-// letters, however it matches, and whatever separators and punctuation are in either of them.
-pub fn full_reading_beats_fewer_letters(
+// letters, or with as many letters and less punctuation, however it matches, and whatever
+// separators are in either of them.
+pub fn full_reading_beats_less(
   lattice: Lattice,
   full: [Character],
   other: [Character],
@@ -15,7 +16,8 @@ pub fn full_reading_beats_fewer_letters(
   route: List<Step>,
 ) -> Bool {
   proved require is_match(lattice, full, start, route) and shortens_nothing(route)
-  proved require letters_in(other) < letters_in(full)
+  proved require (letters_in(other), punctuation_in(other))
+    < (letters_in(full), punctuation_in(full))
   claim result
 
   found = routes.best(lattice, full) else return false

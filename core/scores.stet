@@ -112,6 +112,10 @@ pub spec fn letters_in(symbols: [Character]) -> Int {
   symbols.count(symbol => symbol.role == :letter)
 }
 
+pub spec fn punctuation_in(symbols: [Character]) -> Int {
+  symbols.count(symbol => symbol.role == :punctuation)
+}
+
 pub spec fn complete_in(query: [Character], step: Step) -> Int {
   opaque
   if step.kind == :shortened { 0 } else { letters_in(step.typed(query)) }
