@@ -8,7 +8,7 @@
 ## Rules that must always hold
 1. Every symbol that I type is accounted for by exactly one matched piece, in order.
 2. Typing an item's own characters always finds it.
-3. A full reading never scores below its initials. If they leave off a letter, no separators or punctuation in either query change that.
+3. A full reading never scores below its initials. If they leave off a letter, no separators or punctuation in either query change that. If they leave off a mark such as ー, no separators do.
 4. A highlight never cuts through a character.
 5. Any mixture of full readings, shortened readings and the characters themselves finds the item, and nothing else does.
 6. An item is ranked by the best way to read it, and no result comes after a worse one.

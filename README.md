@@ -61,10 +61,11 @@ People may leave off a reading's tone marks, tone number, apostrophes and hyphen
 
 Results are ordered by these, each of which breaks the ties of the one before. Items that still tie stay in their order.
 1. More of the query's letters and digits are whole readings or the characters themselves.
-2. More of its punctuation is. A space, apostrophe or hyphen only counts as part of a whole reading, as in `kin'en`.
-3. The readings are commoner: the sum of 100 minus each one's commonness is less.
-4. Fewer of the item's characters are left unmatched.
-5. The match starts earlier.
+2. More of its punctuation is, apart from spaces, apostrophes and hyphens.
+3. More of its apostrophes and hyphens are part of a whole reading, as in `kin'en`.
+4. The readings are commoner: the sum of 100 minus each one's commonness is less.
+5. Fewer of the item's characters are left unmatched.
+6. The match starts earlier.
 
 ## Speed
 A query over 100,000 titles of ten characters takes about a tenth of a second. The combinations of readings are never listed. At worst, the time and memory for an item grow with its length times the query's, as when one character is repeated: 1,000 of those against 2,000 keystrokes take about 2 seconds and 150 MB. The package sets no limit on either length, so a server should.

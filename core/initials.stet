@@ -2,7 +2,7 @@
 import ./characters { Character }
 import ./lattice { Lattice }
 import ./routes
-import ./scores { complete_in, letters_in, marks_in, punctuation_in, total_of }
+import ./scores { complete_in, joiners_in, letters_in, marks_in, punctuation_in, total_of }
 import ./steps { Step, is_match, is_route, is_step }
 
 // `route` is any way to match `full` that shortens nothing. That beats every query with fewer
@@ -27,7 +27,7 @@ pub fn full_reading_beats_less(
   found.score.beats(rival.score)
 }
 
-// Initials may have as many letters as the full reading, as those of きー and n' do.
+// Initials may leave off nothing but an apostrophe or a hyphen, as that of n' does.
 pub fn initials_never_win(
   lattice: Lattice,
   full: [Character],
@@ -71,13 +71,13 @@ spec fn is_in_a_reading(lattice: Lattice, symbol: Character) -> Bool {
   }
 }
 
-// The most that these symbols could add to a score's marks.
-spec fn most_marks(lattice: Lattice, symbols: [Character]) -> Int {
-  symbols.count(symbol => may_be_mark(lattice, symbol))
+// The most that these symbols could add to a score's joiners.
+spec fn most_joiners(lattice: Lattice, symbols: [Character]) -> Int {
+  symbols.count(symbol => may_be_joiner(lattice, symbol))
 }
 
-spec fn may_be_mark(lattice: Lattice, symbol: Character) -> Bool {
-  symbol.role == :punctuation or (symbol.role == :separator and is_in_a_reading(lattice, symbol))
+spec fn may_be_joiner(lattice: Lattice, symbol: Character) -> Bool {
+  symbol.role == :separator and is_in_a_reading(lattice, symbol)
 }
 
 proof fn completeness_of(lattice: Lattice, query: [Character], start: Int, route: [Step]) {
@@ -87,18 +87,20 @@ proof fn completeness_of(lattice: Lattice, query: [Character], start: Int, route
   spec typed = route.last()?.end.symbol else 0
   claim typed <= query.size
   claim total.complete <= letters_in(query[..typed])
-  claim total.marks <= most_marks(lattice, query[..typed])
+  claim total.marks <= punctuation_in(query[..typed])
+  claim total.joiners <= most_joiners(lattice, query[..typed])
   claim if shortens_nothing(route) { total.complete == letters_in(query[..typed]) }
+  claim if shortens_nothing(route) { total.marks == punctuation_in(query[..typed]) }
 
   if route.last() is some(last) {
     completeness_of(lattice, query, start, route[..route.size - 1])
-    marks_of_step(lattice, query, last)
+    joiners_of_step(lattice, query, last)
   }
 }
 
-proof fn marks_of_step(lattice: Lattice, query: [Character], step: Step) {
+proof fn joiners_of_step(lattice: Lattice, query: [Character], step: Step) {
   require is_step(lattice, query, step)
-  claim marks_in(query, step) <= most_marks(lattice, step.typed(query))
+  claim joiners_in(query, step) <= most_joiners(lattice, step.typed(query))
 }
 
 // The initials are the same query, or else they can't reach the route's score.
@@ -109,7 +111,14 @@ proof fn initials_offer_less(lattice: Lattice, query: [Character], start: Int, r
   spec total = total_of(lattice.characters.size, query, start, route)
   spec typed = route.last()?.end.symbol else 0
   claim typed <= query.size
-  claim offers_less(lattice, initials_of(query, route), query[..typed], total.complete, total.marks)
+  claim offers_less(
+    lattice,
+    initials_of(query, route),
+    query[..typed],
+    total.complete,
+    total.marks,
+    total.joiners,
+  )
 
   if route.last() is some(last) {
     initials_offer_less(lattice, query, start, route[..route.size - 1])
@@ -128,6 +137,7 @@ proof fn initial_offers_less(lattice: Lattice, query: [Character], step: Step) {
     full,
     complete_in(query, step),
     marks_in(query, step),
+    joiners_in(query, step),
   )
 }
 
@@ -137,7 +147,11 @@ spec fn offers_less(
   full: [Character],
   complete: Int,
   marks: Int,
+  joiners: Int,
 ) -> Bool {
-  (letters, most) = (letters_in(initials), most_marks(lattice, initials))
-  letters <= complete and most <= marks and (letters < complete or most < marks or initials == full)
+  most = (letters_in(initials), punctuation_in(initials), most_joiners(lattice, initials))
+  most.0 <= complete
+    and most.1 <= marks
+    and most.2 <= joiners
+    and (most != (complete, marks, joiners) or initials == full)
 }

@@ -9,9 +9,10 @@ pub data Score {
   // spell out something else in the same text. Nothing else counts here, or initials could win by
   // being padded with spaces or punctuation.
   complete: Int,
-  // The same for its punctuation, so that きー beats its initial too. A space, apostrophe or hyphen
-  // only counts as part of a whole reading. More is better.
+  // The same for its punctuation, apart from separators, so that きー beats its initial too.
   marks: Int = 0,
+  // The apostrophes and hyphens of the query that are part of a whole reading. More is better.
+  joiners: Int = 0,
   // The sum of 100 minus the commonness of each reading that was used. Less is better.
   rarity: Int,
   // The characters of the text that weren't matched. Fewer is better.
@@ -26,6 +27,7 @@ pub fn Score.beats(self, other: Score) -> Bool {
 
   if @complete != other.complete { return @complete > other.complete }
   if @marks != other.marks { return @marks > other.marks }
+  if @joiners != other.joiners { return @joiners > other.joiners }
   if @rarity != other.rarity { return @rarity < other.rarity }
   if @unmatched != other.unmatched { return @unmatched < other.unmatched }
   @leading < other.leading
@@ -33,7 +35,7 @@ pub fn Score.beats(self, other: Score) -> Bool {
 
 // Returns the score of a match that has taken no step yet.
 pub fn initial(text_size: Size, start: Size) -> Score {
-  Score { complete: 0, marks: 0, rarity: 0, unmatched: text_size, leading: start }
+  Score { complete: 0, marks: 0, joiners: 0, rarity: 0, unmatched: text_size, leading: start }
 }
 
 // A step never makes a worse score overtake a better one. The search relies on that when it keeps
@@ -49,12 +51,10 @@ pub fn after(take score: Score, query: [Character], step: Step) -> Score {
 
   if kind != :shortened {
     typed = query[step.start.symbol..step.end.symbol]
-    letters = typed.count(symbol => symbol.role == :letter)
-    score.complete += letters
-    score.marks += if kind == :full {
-      typed.size - letters
-    } else {
-      typed.count(symbol => symbol.role == :punctuation)
+    score.complete += typed.count(symbol => symbol.role == :letter)
+    score.marks += typed.count(symbol => symbol.role == :punctuation)
+    if kind == :full {
+      score.joiners += typed.count(symbol => symbol.role == :separator)
     }
   }
 
@@ -64,12 +64,20 @@ pub fn after(take score: Score, query: [Character], step: Step) -> Score {
 }
 
 // A score for claims, whose numbers have no limit.
-pub spec data Total { complete: Int, marks: Int, rarity: Int, unmatched: Int, leading: Int }
+pub spec data Total {
+  complete: Int,
+  marks: Int,
+  joiners: Int,
+  rarity: Int,
+  unmatched: Int,
+  leading: Int,
+}
 
 pub spec fn exact(score: Score) -> Total {
   Total {
     complete: score.complete,
     marks: score.marks,
+    joiners: score.joiners,
     rarity: score.rarity,
     unmatched: score.unmatched,
     leading: score.leading,
@@ -77,8 +85,8 @@ pub spec fn exact(score: Score) -> Total {
 }
 
 pub spec fn Total.is_above(self, other: Total) -> Bool {
-  (-@complete, -@marks, @rarity, @unmatched, @leading)
-    < (-other.complete, -other.marks, other.rarity, other.unmatched, other.leading)
+  (-@complete, -@marks, -@joiners, @rarity, @unmatched, @leading)
+    < (-other.complete, -other.marks, -other.joiners, other.rarity, other.unmatched, other.leading)
 }
 
 pub spec fn Total.plus(self, query: [Character], step: Step) -> Total {
@@ -93,6 +101,7 @@ pub spec fn Total.plus(self, query: [Character], step: Step) -> Total {
   Total {
     complete: @complete + complete_in(query, step),
     marks: @marks + marks_in(query, step),
+    joiners: @joiners + joiners_in(query, step),
     rarity: @rarity + step.rarity,
     unmatched: @unmatched + step.start.character - step.end.character,
     leading: @leading,
@@ -105,7 +114,7 @@ pub spec fn total_of(text_size: Int, query: [Character], start: Int, steps: [Ste
 }
 
 pub spec fn starting_total(text_size: Int, start: Int) -> Total {
-  Total { complete: 0, marks: 0, rarity: 0, unmatched: text_size, leading: start }
+  Total { complete: 0, marks: 0, joiners: 0, rarity: 0, unmatched: text_size, leading: start }
 }
 
 pub spec fn letters_in(symbols: [Character]) -> Int {
@@ -123,8 +132,10 @@ pub spec fn complete_in(query: [Character], step: Step) -> Int {
 
 pub spec fn marks_in(query: [Character], step: Step) -> Int {
   opaque
-  typed = step.typed(query)
-  if step.kind == :shortened { return 0 }
-  if step.kind == :full { return typed.size - letters_in(typed) }
-  typed.count(symbol => symbol.role == :punctuation)
+  if step.kind == :shortened { 0 } else { punctuation_in(step.typed(query)) }
+}
+
+pub spec fn joiners_in(query: [Character], step: Step) -> Int {
+  opaque
+  if step.kind == :full { step.typed(query).count(symbol => symbol.role == :separator) } else { 0 }
 }

@@ -39,8 +39,8 @@ data World { entries: List<Entry>, text: List<Text> }
 data Way { kind: Kind, symbols: List<Text>, length: Int, rarity: Int }
 
 // Less is better.
-fn cost_of(score: Score) -> (Int, Int, Int, Int, Int) {
-  (-score.complete, -score.marks, score.rarity, score.unmatched, score.leading)
+fn cost_of(score: Score) -> (Int, Int, Int, Int, Int, Int) {
+  (-score.complete, -score.marks, -score.joiners, score.rarity, score.unmatched, score.leading)
 }
 
 fn World.first_score(self, start: Int) -> Score {
@@ -54,8 +54,10 @@ fn with_way(take score: Score, way: Way) -> Score {
   for symbol in way.symbols {
     if not optional.has(symbol) {
       score.complete += 1
-    } else if way.kind == :full or punctuation.has(symbol) {
+    } else if punctuation.has(symbol) {
       score.marks += 1
+    } else if way.kind == :full {
+      score.joiners += 1
     }
   }
 
