@@ -58,6 +58,20 @@ test "a word is typed as a whole, or a character at a time" {
   expect shown("今の", "kyouno") is none
 }
 
+test "each of a reading's tones, apostrophes and hyphens may be left off" {
+  (reading, query) = each(
+    ("bei3jing1", "beijing"),
+    ("pei3-ching1", "pei-ching"),
+    ("t'ai4", "tai4"),
+    ("jun'ichi-kun", "junichi-kun"),
+    ("ㄅㄟˇㄐㄧㄥ", "ㄅㄟㄐㄧㄥ"),
+    ("˙ㄉㄜ", "ㄉㄜ"),
+  )
+
+  found = Item.new(parse_table("甲乙 {reading}"), "甲乙").find(query)
+  expect found?.pieces is some([only]) and only.kind == :full
+}
+
 test "spaces and punctuation in the text needn't be typed" {
   expect shown("《北京·大学》", "bjdx") == "《[北京]·[大学]》"
   expect shown("《北京·大学》", "《bj·d") == "[《北京·大]学》"
