@@ -8,9 +8,9 @@ import readings { Item, Kind, Match, Score, Table }
 const sound_pairs: List<List<Text>> = [["a", "b"], ["u", "v"], ["д", "ゖ"], ["ぁ", "ゔ"]]
 const words: List<Text> = ["甲", "乙", "丙\u{20dd}"]
 const separators: List<Text> = [" ", "'", "-"]
-const punctuation: List<Text> = ["·", "🇯🇵", "ー"]
+const punctuation: List<Text> = ["·", "🇯🇵", "ー", "˙"]
 const optional: List<Text> = separators + punctuation
-const tone = "3"
+const tones: List<Text> = ["3", "ˇ", "˙"]
 
 // The model only sees plain characters, and the package is given any of their forms.
 table other_forms(plain: Str) -> List<Text> {
@@ -85,14 +85,13 @@ fn with_strays(edit rng: Rng, take symbols: List<Text>, strays: [Text], most: In
 fn random_sounds(edit rng: Rng) -> List<Text> { sound_pairs[rng.below(sound_pairs.size)] }
 
 fn random_syllable(edit rng: Rng, sounds: [Text]) -> List<Text> {
-  var syllable: List<Text> = some_of(edit rng, sounds, 1, 3)
-    .map(sound => if sound == "u" and rng.chance(0.5) { "ü" } else { sound })
-  if rng.chance(0.3) {
-    syllable = with_strays(edit rng, syllable, ["'", "-", "ー"], 2)
+  var syllable = List<Text>()
+  for sound in some_of(edit rng, sounds, 1, 3) {
+    syllable.push(if sound == "u" and rng.chance(0.5) { "ü" } else { sound })
+    if rng.chance(0.2) { syllable.push(one_of(edit rng, tones)) }
   }
 
-  if rng.chance(0.2) { syllable.push(tone) }
-  syllable
+  if rng.chance(0.3) { with_strays(edit rng, syllable, ["'", "-", "ー", "˙"], 2) } else { syllable }
 }
 
 fn random_world(edit rng: Rng, sounds: [Text]) -> World {
@@ -126,13 +125,18 @@ fn World.item(self, edit rng: Rng, text: [Text]) -> Item {
   Item.new(table, text.join(""))
 }
 
-// A syllable is typed with all of its tone number, apostrophes and hyphens, or with none of them.
+// Each of a syllable's tones, apostrophes and hyphens is either typed or left off.
 fn spellings(syllable: [Text]) -> List<List<Text>> {
   var all = List<List<Text>>()
   for umlaut in ["u", "v"] {
-    typed: List<Text> = syllable.map(symbol => if symbol == "ü" { umlaut } else { symbol })
-    all.push_unique(typed)
-    all.push_unique(typed.filter(symbol => symbol != tone and not separators.has(symbol)))
+    var ways: List<List<Text>> = [[]]
+    for symbol in syllable {
+      key: Text = if symbol == "ü" { umlaut } else { symbol }
+      typed = ways.map(way => way + [key])
+      ways = if tones.has(symbol) or separators.has(symbol) { ways + typed } else { typed }
+    }
+
+    for way in ways { all.push_unique(way) }
   }
 
   all
@@ -244,7 +248,7 @@ test "a query gets the best of all the ways that it matches, or none" (seed: u64
     sounds = random_sounds(edit rng)
     world = random_world(edit rng, sounds)
     typed = world.random_ways(edit rng, _ => true).flat_map(way => way.symbols)
-    query = with_strays(edit rng, typed, sounds + words + optional + [" ", tone], 2)
+    query = with_strays(edit rng, typed, sounds + words + optional + tones + [" "], 2)
 
     var scores = List<Score>()
     for start in 0..=world.text.size {
