@@ -21,5 +21,6 @@
 - A space, apostrophe or hyphen that stands for nothing in the text is a piece of its own, with no highlight, and adds nothing to the score. If the next character's reading begins with that mark, as `-san` does, it may match that character instead.
 - A word's entry adds readings and takes none away, so `yinxing` still finds 银行, with a lower score. Where two entries give the same reading, the commoner one counts.
 - A word's syllables apply wherever the whole word is in the text. A query may use just some of them, or mix them with other readings.
+- A reading's digits are tone numbers unless one of them comes first or two come together, as in `3d` and `akb48`. So `mp` counts as all of `mp3`. A tone number that's typed has to be the right one, after the whole syllable.
 - A Latin letter with a stroke or another variant shape counts as its plain letter, so `dong` finds đông. One that stands for several, such as æ, ß or Ⅲ, needs an entry to be typed as them.
 - In a table's text, a field that starts with # begins a comment. To give # itself a reading, use `Table.add`.

@@ -72,6 +72,22 @@ test "each of a reading's tones, apostrophes and hyphens may be left off" {
   expect found?.pieces is some([only]) and only.kind == :full
 }
 
+test "a tone that's typed has to be the right one, in its place" {
+  text = Item.new(parse_table("北京 bei3jing1"), "北京")
+  expect text.find(each("bei1jing", "beijing3", "be3ijing", "bei33jing", "b3")) is none
+}
+
+test "a character whose reading is only a hyphen still has to be typed" {
+  text = Item.new(parse_table("一 -"), "a一b")
+  expect text.find("a-b") is not none
+  expect text.find("ab") is none
+}
+
+test "a reading with 2^200 spellings is matched without listing them" {
+  text = Item.new(parse_table("啊 {"a1-".repeat(100)}"), "啊")
+  expect text.find("a1a-".repeat(50))?.score.complete == 150
+}
+
 test "spaces and punctuation in the text needn't be typed" {
   expect shown("《北京·大学》", "bjdx") == "《[北京]·[大学]》"
   expect shown("《北京·大学》", "《bj·d") == "[《北京·大]学》"

@@ -1,13 +1,7 @@
 // A text with all the readings that can start at each of its characters. Every way to read the text
 // is a path through these, so the combinations never have to be listed.
-import ./characters { Character, Key }
-
-// 0 is for a reading that's always used, and 100 for one that almost never is.
-pub type Rarity = Int where 0 <= it <= 100
-
-// One way to type a run of characters. `length` is how many of them it stands for.
-pub data Reading { keys: List<Key>, length: Size, rarity: Rarity }
-  where keys.size > 0 and length > 0
+import ./characters { Character }
+import ./spelling { Reading }
 
 // Readings are shared with the table, since a large collection has the same ones many times over.
 pub data Placed { start: Size, reading: Frozen<Reading> }

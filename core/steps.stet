@@ -1,6 +1,7 @@
 // The rules of matching: the steps by which a query can move through a text.
-import ./characters { Character, Key }
-import ./lattice { Lattice, Rarity, Reading }
+import ./characters { Character }
+import ./lattice { Lattice }
+import ./spelling { Rarity, Reading }
 
 pub type Kind =
   | itself     // the character was entered as it is
@@ -76,13 +77,13 @@ pub spec fn is_match(lattice: Lattice, query: [Character], start: Int, steps: [S
 }
 
 spec fn types_reading(query: [Character], step: Step, reading: Reading) -> Bool {
-  typed = step.end.symbol - step.start.symbol
-  1 <= typed <= reading.keys.size
-    and step.end.symbol <= query.size
+  typed = step.typed(query)
+  kind: Kind = if reading.is_spelled(reading.keys.size, typed) { :full } else { :shortened }
+  typed.size > 0
+    and reading.is_begun(typed)
+    and step.kind == kind
     and step.end.character == step.start.character + reading.length
     and step.rarity == reading.rarity
-    and step.kind == (if typed == reading.keys.size { Kind.full } else { Kind.shortened })
-    and every i in 0..typed { reading.keys[i] == query[step.start.symbol + i].key }
 }
 
 // Returns every step that can be taken from a position.
@@ -116,36 +117,40 @@ pub fn steps_from(lattice: Lattice, query: [Character], at: Position) -> List<St
 
 // Adds a step for each beginning of the reading that the query has next.
 fn add_reading_steps(edit steps: List<Step>, query: [Character], at: Position, reading: Reading) {
+  proved require at.symbol <= query.size
   claim every step: Step {
     steps.has(step)
       == ((old steps).has(step) or (step.start == at and types_reading(query, step, reading)))
   }
 
-  for typed in 1..shared_prefix(reading.keys, query[at.symbol..]) + 1 {
+  var done: Size = 0
+  proof spelling.spelling_starts(reading, reading.keys.size)
+  for end in at.symbol..query.size {
+    invariant reading.is_spelled_up_to(done, query[at.symbol..end])
     invariant every step: Step {
       steps.has(step)
         == ((old steps).has(step)
-          or (step.start == at
-            and step.end.symbol < at.symbol + typed
-            and types_reading(query, step, reading)))
+          or (step.start == at and step.end.symbol <= end and types_reading(query, step, reading)))
     }
 
-    kind: Kind = if typed == reading.keys.size { :full } else { :shortened }
-    steps.push(at.step(kind, reading.length, typed, reading.rarity))
+    next = reading.after(done, query[end].key)
+    spec typed = query[at.symbol..end + 1]
+    proof spelling.spelling_goes_on(reading, done, typed, next, reading.keys.size)
+    prove every stop in end + 1..query.size + 1 {
+      if reading.is_begun(query[at.symbol..stop]) { reading.is_begun(typed) }
+    } by {
+      spelling.beginnings_are_begun(reading, query[at.symbol..stop], typed.size, reading.keys.size)
+    }
+
+    prove reading.is_begun(typed) == (next is not none)
+
+    done = next else return
+    kind: Kind = if reading.is_finished(done) { :full } else { :shortened }
+    steps.push(at.step(kind, reading.length, end + 1 - at.symbol, reading.rarity))
   }
 }
 
 fn Position.step(self, kind: Kind?, length: Size, typed: Size, rarity: Rarity = 0) -> Step {
   end = Position { character: @character + length, symbol: @symbol + typed }
   Step { kind, start: self, end, rarity }
-}
-
-fn shared_prefix(keys: [Key], symbols: [Character]) -> Size {
-  claim result <= keys.size and result <= symbols.size
-  claim every i in 0..result { keys[i] == symbols[i].key }
-  claim result == keys.size or result == symbols.size or keys[result] != symbols[result].key
-
-  var size: Size = 0
-  while size < keys.size and size < symbols.size and keys[size] == symbols[size].key { size += 1 }
-  size
 }

@@ -1,7 +1,8 @@
 // The user's table of readings, and the search for its words in a text.
 import unicode
 import ./characters { Character, Key, is_joiner }
-import ./lattice { Lattice, Placed, Reading }
+import ./lattice { Lattice, Placed }
+import ./spelling { Reading }
 
 part table_proofs
 
@@ -163,7 +164,13 @@ fn parse_entry(word: Str, written: Str, commonness: Commonness) -> Entry fails E
   var entry = Entry { word: [], readings: [] }
   for i, part in parts {
     for keys in spellings(syllables[i]) {
-      reading = Reading { keys, length: part.size, rarity: 100 - commonness }
+      reading = Reading {
+        keys,
+        optional: optional_keys(keys),
+        length: part.size,
+        rarity: 100 - commonness,
+      }
+
       entry.readings.push(Placed { start: entry.word.size, reading: Frozen.of(reading) })
     }
 
@@ -178,24 +185,41 @@ fn parts_of(word: Str) -> List<List<Key>> {
   unicode.graphemes(word).map(characters.keys)
 }
 
-// Returns the ways to type a syllable in full. Dictionaries write tone numbers, apostrophes and
-// hyphens, which people leave off, and ü, for which people type u or v.
+// People type ü as u or v.
 fn spellings(syllable: Str) -> List<List<Key>> {
   lower = unicode.nfd(unicode.lower(syllable))
-  written = [lower, lower.replace("u\u{308}", "v")].map(spelling => characters.keys(spelling))
-  bare = written.map(keys => without_tone_number(keys).filter(key => not is_joiner(key)))
-  var all = List<List<Key>>()
-  for keys in written + bare {
-    if not keys.is_empty() { all.push_unique(keys) }
-  }
-
+  var all: List<List<Key>> = [characters.keys(lower)]
+  all.push_unique(characters.keys(lower.replace("u\u{308}", "v")))
   all
 }
 
-// These look at keys and not at text, so that they cover the full-width forms too.
-fn without_tone_number(keys: [Key]) -> [Key] {
-  has_tone = keys is [.., before, last] and is_digit(last) and not is_digit(before)
-  if has_tone { keys[..keys.size - 1] } else { keys }
+// Dictionaries write tones, apostrophes and hyphens, which people leave off.
+fn optional_keys(keys: [Key]) -> List<Key> {
+  is_numbered = has_only_tone_digits(keys)
+  var optional = List<Key>()
+  for key in keys {
+    is_tone = is_zhuyin_tone(key) or (is_numbered and is_digit(key))
+    if is_tone or is_joiner(key) { optional.push_unique(key) }
+  }
+
+  optional
+}
+
+// A tone number is a single digit after a sound, so the digits of "3d" and "akb48" aren't tones.
+fn has_only_tone_digits(keys: [Key]) -> Bool {
+  for i, key in keys {
+    if is_digit(key) and (i == 0 or is_digit(keys[i - 1])) { return false }
+  }
+
+  true
 }
 
 fn is_digit(key: Key) -> Bool { key is :single('0'..='9') }
+
+// Unlike pinyin's, these tone marks are characters of their own.
+fn is_zhuyin_tone(key: Key) -> Bool {
+  match key {
+    :single(mark) => mark is 'ˉ' | 'ˊ' | 'ˇ' | '\u{2cb}'
+    :cluster(parts) => parts[..] == " \u{307}"  // This is what the neutral tone's ˙ folds to.
+  }
+}

@@ -1,11 +1,16 @@
-// Lists a text's readings as "first character..end spelling rarity".
+// Lists a text's readings as "first character..end spelling rarity", with each key that may be
+// left off in parentheses.
 fn found(table: Table, text: Str) -> List<Text> {
   lattice = lattice_of(table, text)
   var all = List<Text>()
   for start in 0..lattice.characters.size {
     for reading in lattice.readings_at(start) {
-      spelling = reading.keys.map(key => if key is :single(c) { "{c}" } else { "?" }).join("")
-      all.push("{start}..{start + reading.length} {spelling} {reading.rarity}")
+      keys = reading.keys.map(key => {
+        shown = if key is :single(c) { "{c}" } else { "?" }
+        if reading.optional.has(key) { "({shown})" } else { shown }
+      })
+
+      all.push("{start}..{start + reading.length} {keys.join("")} {reading.rarity}")
     }
   }
 
@@ -56,27 +61,51 @@ test "tones may be left off, and ü is typed as u or v" {
   table.add("十", "10")
   table.add("一", "1")
   expect found(table, "绿") == ["0..1 lu 0", "0..1 lv 0"]
-  expect found(table, "女") == ["0..1 nu3 0", "0..1 nv3 0", "0..1 nu 0", "0..1 nv 0"]
+  expect found(table, "女") == ["0..1 nu(3) 0", "0..1 nv(3) 0"]
   expect found(table, "十一") == ["0..1 10 0", "1..2 1 0"]
 }
 
-test "an apostrophe or a hyphen in a reading may be left off, unless it's all there is" {
+test "an apostrophe or a hyphen in a reading may be left off" {
   var table = Table.new()
   table.add("禁煙", "kin'en")
   table.add("ー", "-")
-  expect found(table, "禁煙") == ["0..2 kin'en 0", "0..2 kinen 0"]
-  expect found(table, each("ー", "ｰ")) == ["0..1 - 0"]
+  expect found(table, "禁煙") == ["0..2 kin(')en 0"]
+  expect found(table, each("ー", "ｰ")) == ["0..1 (-) 0"]
 }
 
 test "every kind of apostrophe and hyphen may be left off, wherever it is" {
-  mark = each("'", "’", "＇", "-", "－")
-  expect spellings("{mark}kin{mark}en{mark}")
-    == ["{mark}kin{mark}en{mark}", "kinen"].map(spelling => characters.keys(spelling))
+  (mark, plain) = each(("'", "'"), ("’", "'"), ("＇", "'"), ("-", "-"), ("－", "-"))
+  var table = Table.new()
+  table.add("禁煙", "{mark}kin{mark}en{mark}")
+  expect found(table, "禁煙") == ["0..2 ({plain})kin({plain})en({plain}) 0"]
 }
 
-test "any tone number may be left off, however it's written" {
-  tone = each("0", "1", "2", "3", "4", "5", "6", "7", "8", "9", "３", "³")
-  expect spellings("si{tone}") == ["si{tone}", "si"].map(spelling => characters.keys(spelling))
+test "any tone may be left off, however it's written" {
+  tone = each(
+    "0",
+    "1",
+    "2",
+    "3",
+    "4",
+    "5",
+    "6",
+    "7",
+    "8",
+    "9",
+    "３",
+    "³",
+    "ˉ",
+    "ˊ",
+    "ˇ",
+    "\u{02cb}",
+    "˙",
+  )
+  expect spellings("si{tone}") == [characters.keys("si{tone}")]
+  expect optional_keys(characters.keys("si{tone}")) == characters.keys(tone)
+}
+
+test "the digits of a number have to be typed" {
+  expect optional_keys(characters.keys(each("1", "3d", "akb48", "10no1"))).is_empty()
 }
 
 test "an entry that can't be lined up with its word is refused" {

@@ -1,0 +1,101 @@
+// A reading, and the symbols that spell it.
+import ./characters { Character, Key }
+
+// 0 is for a reading that's always used, and 100 for one that almost never is.
+pub type Rarity = Int where 0 <= it <= 100
+
+// One way to type a run of characters. `length` is how many of them it stands for. A key that's in
+// `optional`, such as a tone number, may be typed or left off wherever it comes.
+pub data Reading { keys: List<Key>, optional: List<Key>, length: Size, rarity: Rarity }
+  where keys.size > 0 and length > 0
+
+// Returns how many of the keys lie behind, once `key` is typed after the first `done` of them.
+pub fn Reading.after(self, done: Size, key: Key) -> Size? {
+  claim @comes_next(done, key, result)
+
+  for i in done..@keys.size {
+    if @keys[i] == key { return i + 1 }
+    if not @optional.has(@keys[i]) { return none }
+  }
+
+  none
+}
+
+pub fn Reading.is_finished(self, done: Size) -> Bool {
+  claim result == @can_skip(done, @keys.size)
+
+  @keys[done..].all(key => @optional.has(key))
+}
+
+// The symbols are the first `count` keys, with any of the optional ones left off.
+pub spec fn Reading.is_spelled(self, count: Int, symbols: [Character]) -> Bool {
+  decreases count
+  claim if result {
+    every symbol in symbols { @keys.has(symbol.key) }
+  }
+
+  key = @keys.get(count - 1) else return count == 0 and symbols.is_empty()
+  (@optional.has(key) and @is_spelled(count - 1, symbols))
+    or (symbols.last()?.key == key and @is_spelled(count - 1, symbols[..symbols.size - 1]))
+}
+
+pub spec fn Reading.is_begun(self, symbols: [Character]) -> Bool {
+  any count in 0..@keys.size + 1 { @is_spelled(count, symbols) }
+}
+
+// The symbols spell the first `done` keys, with any optional ones that follow, and nothing else.
+pub spec fn Reading.is_spelled_up_to(self, done: Int, symbols: [Character]) -> Bool {
+  0 <= done <= @keys.size
+    and every count in 0..@keys.size + 1 { @is_spelled(count, symbols) == @can_skip(done, count) }
+}
+
+// `next` follows the first such key that can be reached from `done`, or is none if there isn't one.
+spec fn Reading.comes_next(self, done: Size, key: Key, next: Size?) -> Bool {
+  (if next is some(after) { @can_skip(done, after - 1) and @keys.get(after - 1) == key })
+    and every i in done..@keys.size {
+      if @keys[i] == key and @can_skip(done, i) { next is some(after) and after <= i + 1 }
+    }
+}
+
+spec fn Reading.can_skip(self, start: Int, end: Int) -> Bool {
+  0 <= start <= end <= @keys.size and every i in start..end { @optional.has(@keys[i]) }
+}
+
+pub proof fn spelling_starts(reading: Reading, limit: Size) {
+  claim every count in 0..limit + 1 { reading.is_spelled(count, []) == reading.can_skip(0, count) }
+
+  if limit > 0 { spelling_starts(reading, limit - 1) }
+}
+
+// `after` never has to go back. If a symbol could also stand for a later key, that one is optional.
+pub proof fn spelling_goes_on(
+  reading: Reading,
+  done: Size,
+  symbols: [Character],
+  next: Size?,
+  limit: Size,
+) {
+  decreases limit
+  require symbols.size > 0 and reading.is_spelled_up_to(done, symbols[..symbols.size - 1])
+  require reading.comes_next(done, symbols[symbols.size - 1].key, next)
+    and limit <= reading.keys.size
+  claim every count in 0..limit + 1 {
+    reading.is_spelled(count, symbols) == (next is some(after) and reading.can_skip(after, count))
+  }
+
+  if limit > 0 { spelling_goes_on(reading, done, symbols, next, limit - 1) }
+}
+
+// Symbols that don't begin a reading can't be made to by typing more.
+pub proof fn beginnings_are_begun(reading: Reading, symbols: [Character], size: Size, limit: Size) {
+  decreases limit
+  require size <= symbols.size and limit <= reading.keys.size
+  claim every count in 0..limit + 1 {
+    if reading.is_spelled(count, symbols) { reading.is_begun(symbols[..size]) }
+  }
+
+  if limit > 0 and size < symbols.size {
+    beginnings_are_begun(reading, symbols, size, limit - 1)
+    beginnings_are_begun(reading, symbols[..symbols.size - 1], size, limit - 1)
+  }
+}
