@@ -107,7 +107,4 @@ proof fn bare_step_types_the_same(lattice: Lattice, query: [Character], step: St
   claim to - from == if step.kind == :separator { 0 } else { step.end.symbol - step.start.symbol }
   claim if step.kind != :separator { bare_step(query, step).typed(bare) == step.typed(query) }
   claim if is_kept(query, step) { is_step(lattice, bare, bare_step(query, step)) }
-
-  prove without_separators(step.typed(query))
-    == if step.kind == :separator { [] } else { step.typed(query) }
 }

@@ -61,12 +61,6 @@ spec fn Reading.can_skip(self, start: Int, end: Int) -> Bool {
   0 <= start <= end <= @keys.size and every i in start..end { @optional.has(@keys[i]) }
 }
 
-pub proof fn spelling_starts(reading: Reading, limit: Size) {
-  claim every count in 0..limit + 1 { reading.is_spelled(count, []) == reading.can_skip(0, count) }
-
-  if limit > 0 { spelling_starts(reading, limit - 1) }
-}
-
 // `after` never has to go back. If a symbol could also stand for a later key, that one is optional.
 pub proof fn spelling_goes_on(
   reading: Reading,
@@ -84,18 +78,4 @@ pub proof fn spelling_goes_on(
   }
 
   if limit > 0 { spelling_goes_on(reading, done, symbols, next, limit - 1) }
-}
-
-// Symbols that don't begin a reading can't be made to by typing more.
-pub proof fn beginnings_are_begun(reading: Reading, symbols: [Character], size: Size, limit: Size) {
-  decreases limit
-  require size <= symbols.size and limit <= reading.keys.size
-  claim every count in 0..limit + 1 {
-    if reading.is_spelled(count, symbols) { reading.is_begun(symbols[..size]) }
-  }
-
-  if limit > 0 and size < symbols.size {
-    beginnings_are_begun(reading, symbols, size, limit - 1)
-    beginnings_are_begun(reading, symbols[..symbols.size - 1], size, limit - 1)
-  }
 }

@@ -124,8 +124,8 @@ fn add_reading_steps(edit steps: List<Step>, query: [Character], at: Position, r
   }
 
   var done: Size = 0
-  proof spelling.spelling_starts(reading, reading.keys.size)
   for end in at.symbol..query.size {
+    // One position in the reading stands for every way to leave keys off so far.
     invariant reading.is_spelled_up_to(done, query[at.symbol..end])
     invariant every step: Step {
       steps.has(step)
@@ -138,8 +138,6 @@ fn add_reading_steps(edit steps: List<Step>, query: [Character], at: Position, r
     proof spelling.spelling_goes_on(reading, done, typed, next, reading.keys.size)
     prove every stop in end + 1..query.size + 1 {
       if reading.is_begun(query[at.symbol..stop]) { reading.is_begun(typed) }
-    } by {
-      spelling.beginnings_are_begun(reading, query[at.symbol..stop], typed.size, reading.keys.size)
     }
 
     prove reading.is_begun(typed) == (next is not none)
