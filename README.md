@@ -39,7 +39,7 @@ demo/ has a larger table, with Japanese too. In this folder:
 | `Item.new(table, text)` | Prepares a text. It doesn't see entries that are added later. |
 | `search(items, query, limit = none)` | Returns a `Hit { index, found }` for each item that matches, best first. |
 | `item.find(query)` | Returns one item's best `Match`, or none. |
-| `item.marked(found, before = "[", after = "]")` | Marks the highlights in plain text. It escapes nothing, so it isn't for HTML. |
+| `item.marked(found, before = "[", after = "]")` | Marks the highlights of one of this item's matches in plain text. It escapes nothing, so it isn't for HTML. |
 
 A `Match` has a `score`, its `highlights`, and the `pieces` that say what each part of the query stands for. Positions are byte offsets, so a highlight is `item.text[span.start..span.end]`.
 
@@ -63,12 +63,12 @@ Results are ordered by these, each of which breaks the ties of the one before. I
 1. More of the query's letters and digits are whole readings or the characters themselves.
 2. More of its punctuation is, apart from spaces, apostrophes and hyphens.
 3. More of its apostrophes and hyphens are part of a whole reading, as in `kin'en`.
-4. The readings are commoner: the sum of 100 minus each one's commonness is less.
+4. The readings are commoner: the sum of 100 minus each one's commonness is less. Each syllable of a word counts as a reading.
 5. Fewer of the item's characters are left unmatched.
 6. The match starts earlier.
 
 ## Speed
-A query over 100,000 titles of ten characters takes about a tenth of a second. The combinations of readings are never listed. At worst, the time and memory for an item grow with its length times the query's, as when one character is repeated: 1,000 of those against 2,000 keystrokes take about 2 seconds and 150 MB. The package sets no limit on either length, so a server should.
+A query over 100,000 titles of ten characters takes one or two tenths of a second, and each space, apostrophe or hyphen at its start adds as much again. The combinations of readings are never listed. At worst, the time and memory for an item grow with its length times the query's, as when one character is repeated: 1,000 of those against 2,000 keystrokes take about 3 seconds and 175 MB. The package sets no limit on either length, so a server should.
 
 ## What's proved, and what's tested
 Proved, for every call that returns:
@@ -76,14 +76,13 @@ Proved, for every call that returns:
 - **Matches.** Given those readings, no match is missed or made up, and the item gets the best one's score and pieces. Typing an item's own text finds it.
 - **Pieces.** They cover the query in order, with no gap or overlap. Each is an allowed way to type the characters that it points at, and no letter or digit of the text lies between two of them.
 - **Highlights.** They cover just the pieces' text, in order and with neighbors joined, and begin and end between characters. There's at least one, unless the query is only separators (spaces, apostrophes and hyphens). `marked` returns the text with your marks around each.
-- **Initials.** A query that can match with nothing shortened scores above every query with fewer letters and digits on that item, whatever separators or punctuation either has. So `aoino` beats `a o i n`.
-  - It never scores below its own initials with the same separators, even if they have as many letters, as those of `きー` do. This leaves out a query that has an apostrophe or hyphen between characters when one of the item's readings has that mark too.
+- **Initials.** On any one item, a query that can match with nothing shortened scores above every query with fewer letters and digits, or with as many and less punctuation. No separators in either change that. So `aoino` beats `a o i n`, and `きー` beats `き`.
+  - Initials that leave off only an apostrophe or a hyphen, as `n` does for `n'`, don't score higher if both queries have the same separators. They can if one of those separators is also in a reading of the item, as NOTES.md shows.
   - If none of a match's separators stands for anything in the text, the query without them scores at least as well.
-  - Two full readings that differ only in their separators needn't tie, as NOTES.md explains.
 - **Search.** Each hit is its item's best match, and no item is listed twice. No hit comes after a worse one, and ties stay in order. There are at most `limit` hits, and an item that matches is only left out if that many rank above it.
 
 The proofs take two things as given, which are only tested:
 - How a text is split into characters, which of those count as the same, and which are letters, punctuation or separators. The tests try every capital letter, every Latin letter, the katakana from ァ to ヶ, the accents from U+0300 to U+036F, and all of full-width ASCII.
-- How an entry or a table's text becomes a word and its readings: syllables, tones, ü, the marks that may be left off, commonness, and which entries are refused.
+- How an entry or a table's text becomes a word and its readings: syllables, tones, ü, which marks may be left off, commonness, and which entries are refused.
 
 tests/model.tests compares the package with a model that does list every combination, on tables, texts and queries in mixed case, width, accents and kana. Speed is only tested too. Indexes and arithmetic are checked at run time.
