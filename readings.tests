@@ -77,6 +77,21 @@ test "a tone that's typed has to be the right one, in its place" {
   expect text.find(each("bei1jing", "beijing3", "be3ijing", "bei33jing", "b3")) is none
 }
 
+test "a reading may have u: for ü, as in CC-CEDICT" {
+  text = Item.new(parse_table("策略 ce4 lu:e4"), "策略")
+  found = text.find(each("celue", "celve", "celüe")) else panic("no match")
+  expect text.marked(found) == "[策略]" and found.score.complete == 5
+  expect found.pieces.map(piece => piece.kind) == [:full, :full]
+  expect text.find("celu:e4") is some(as_written) and text.marked(as_written) == "[策略]"
+}
+
+test "a tone number may follow u:" {
+  text = Item.new(parse_table("女 nu:3\n人 ren2"), "女人")
+  expect text.find(each("nvren", "nuren"))?.score.complete == 5
+  expect text.find("nv3ren")?.score.complete == 6
+  expect text.find("nv2ren") is none
+}
+
 test "a character whose reading is only a hyphen still has to be typed" {
   text = Item.new(parse_table("一 -"), "a一b")
   expect text.find("a-b") is not none
