@@ -65,6 +65,19 @@ test "tones may be left off, and ü is typed as u or v" {
   expect found(table, "十一") == ["0..1 10 0", "1..2 1 0"]
 }
 
+test "u: has every spelling that ü would have, wherever it is, and also its own" {
+  start = each("", "l", "u", "nü3")
+  end = each("", "e4", ":", "\u{30c}")
+  written = start + each("u:", "U:", "ｕ：") + end
+  expect spellings("{start}ü{end}").all(keys => spellings(written).has(keys))
+  expect spellings(written).has(characters.keys(written))
+}
+
+test "a colon that doesn't follow u is only a colon" {
+  written = each("o:", ":u", "lv:", "lu4:")
+  expect spellings(written) == [characters.keys(written)]
+}
+
 test "an apostrophe or a hyphen in a reading may be left off" {
   var table = Table.new()
   table.add("禁煙", "kin'en")

@@ -8,7 +8,7 @@ import readings { Item, Kind, Match, Score, Table }
 const sound_pairs: List<List<Text>> = [["a", "b"], ["u", "v"], ["д", "ゖ"], ["ぁ", "ゔ"]]
 const words: List<Text> = ["甲", "乙", "丙\u{20dd}"]
 const separators: List<Text> = [" ", "'", "-"]
-const punctuation: List<Text> = ["·", "🇯🇵", "ー", "˙"]
+const punctuation: List<Text> = ["·", "🇯🇵", "ー", "˙", ":"]
 const optional: List<Text> = separators + punctuation
 const tones: List<Text> = ["3", "ˇ", "˙"]
 
@@ -18,6 +18,7 @@ table other_forms(plain: Str) -> List<Text> {
   "b"  => ["B", "Ｂ", "ḇ", "ƀ", "Ƀ\u{301}"]
   "u"  => ["ù", "Ų"]
   "ü"  => ["Ü", "ǚ", "u\u{308}"]
+  "u:" => ["U:", "ｕ：", "u：", "Ｕ:"]
   "д"  => ["Д"]
   "ぁ" => ["ァ", "ｧ"]
   "ゔ" => ["ヴ", "ｳﾞ", "う\u{3099}"]
@@ -27,6 +28,7 @@ table other_forms(plain: Str) -> List<Text> {
   " "  => ["\u{3000}"]
   "'"  => ["＇", "’", "‘", "ʼ", "ʻ"]
   "-"  => ["－", "﹣", "\u{2010}", "\u{2011}"]
+  ":"  => ["："]
   "ー" => ["ｰ"]
   else => []
 }
@@ -87,7 +89,7 @@ fn random_sounds(edit rng: Rng) -> List<Text> { sound_pairs[rng.below(sound_pair
 fn random_syllable(edit rng: Rng, sounds: [Text]) -> List<Text> {
   var syllable = List<Text>()
   for sound in some_of(edit rng, sounds, 1, 3) {
-    syllable.push(if sound == "u" and rng.chance(0.5) { "ü" } else { sound })
+    syllable.push(if sound == "u" { one_of(edit rng, ["u", "ü", "u:"]) } else { sound })
     if rng.chance(0.2) { syllable.push(one_of(edit rng, tones)) }
   }
 
@@ -125,14 +127,20 @@ fn World.item(self, edit rng: Rng, text: [Text]) -> Item {
   Item.new(table, text.join(""))
 }
 
-// Each of a syllable's tones, apostrophes and hyphens is either typed or left off.
+// Each of a syllable's tones, apostrophes and hyphens is either typed or left off. Its u: is typed
+// as ü is, or else as it's written.
 fn spellings(syllable: [Text]) -> List<List<Text>> {
   var all = List<List<Text>>()
-  for umlaut in ["u", "v"] {
+  for (umlaut, has_colon) in [("u", false), ("v", false), ("u", true), ("v", true)] {
     var ways: List<List<Text>> = [[]]
     for symbol in syllable {
-      key: Text = if symbol == "ü" { umlaut } else { symbol }
-      typed = ways.map(way => way + [key])
+      keys: List<Text> = match symbol {
+        "u:" if has_colon => ["u", ":"]
+        "u:" | "ü" => [umlaut]
+        else => [symbol]
+      }
+
+      typed = ways.map(way => way + keys)
       ways = if tones.has(symbol) or separators.has(symbol) { ways + typed } else { typed }
     }
 
