@@ -7,7 +7,7 @@
 - **Should a typed tone number count toward completeness?** It does, like any digit. So with 啊 a1 and 北 bei3, `a1a1a1a1b` scores above `aaaabei` on 啊啊啊啊北, though below `a1a1a1a1bei`. If it didn't count, `bei3` would favor the title "北3" over "北".
 - **Should a word's commonness count once?** It counts for each syllable that's used, since a query may use just some of them. So for `asu`, `明日 asu 30%` comes before `亜酢 a su 60%`. It could be shared out among the syllables, but then one syllable of a rare word would look common.
 - **Should a table refuse what looks like a slip?** A reading can be any text, and so can a word with one syllable. So `今日 kyou 90`, `今日 kyou 90％` and `今日 kyou ＃today` read 今 as kyou and 日 as the last field, and `今日|は kyouwa` only applies to a text with that bar in it. Refusing these would also refuse a few entries that are meant.
-- **Should a query be forgiven more?** `shin osaka` doesn't find a word whose one syllable is `shin-osaka`, and `北京，大学` doesn't find 北京大学. `lv` doesn't find `lu:4`, which is how CC-CEDICT writes lǜ, so such a table has to be converted first. Each could be allowed, at the cost of more matches.
+- **Should a query be forgiven more?** `shin osaka` doesn't find a word whose one syllable is `shin-osaka`, and `北京，大学` doesn't find 北京大学. Each could be allowed, at the cost of more matches.
 
 ## Rules that must always hold
 1. Every symbol that I type is accounted for by exactly one matched piece, in order.

@@ -51,7 +51,7 @@ A `Match` has a `score`, its `highlights`, and the `pieces` that say what each p
 今日     kyou       # One syllable for the whole word, which is highlighted as a whole.
 今日|は  kyou wa    # A syllable for each part between bars.
 ```
-People may leave off any of a reading's tone marks (Latin or Zhuyin), tone numbers, apostrophes and hyphens, and may type ü as u or v. Readings can be in any script. None is built in, so kana need entries too, though one entry serves both hiragana and katakana.
+People may leave off any of a reading's tone marks (Latin or Zhuyin), tone numbers, apostrophes and hyphens, and may type ü as u or v. A reading may have `u:` for ü, as CC-CEDICT does, and can then be typed with the colon too. Readings can be in any script. None is built in, so kana need entries too, though one entry serves both hiragana and katakana.
 
 ## Matching and ranking
 - A character is what a person sees as one, with its accents or variation selector. Case, width, accents on Latin letters, the kind of kana and the form of an apostrophe or a hyphen make no difference.

@@ -185,12 +185,26 @@ fn parts_of(word: Str) -> List<List<Key>> {
   unicode.graphemes(word).map(characters.keys)
 }
 
-// People type ü as u or v.
+const umlaut = "u\u{308}"
+
+// CC-CEDICT writes ü as u:, which may be typed as ü is, or as it's written.
 fn spellings(syllable: Str) -> List<List<Key>> {
-  lower = unicode.nfd(unicode.lower(syllable))
-  var all: List<List<Key>> = [characters.keys(lower)]
-  all.push_unique(characters.keys(lower.replace("u\u{308}", "v")))
+  written = unicode.nfd(unicode.lower(syllable))
+  var all = List<List<Key>>()
+  add_spellings(edit all, written)
+  if written.chars.any(mark => mark is ':' | '：') {
+    var meant = written
+    for form in ["u:", "u：", "ｕ:", "ｕ："] { meant = meant.replace(form, umlaut) }
+    add_spellings(edit all, meant)
+  }
+
   all
+}
+
+// People type ü as u or v.
+fn add_spellings(edit all: List<List<Key>>, syllable: Str) {
+  all.push_unique(characters.keys(syllable))
+  all.push_unique(characters.keys(syllable.replace(umlaut, "v")))
 }
 
 // Dictionaries write tones, apostrophes and hyphens, which people leave off.
