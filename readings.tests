@@ -31,8 +31,8 @@ const entries = """
 
 fn item(text: Str) -> Item { Item.new(parse_table(entries), text) }
 
-fn shown(text: Str, query: Str) -> Text? {
-  prepared = item(text)
+fn shown(text: Str, query: Str, lines: Str = entries) -> Text? {
+  prepared = Item.new(parse_table(lines), text)
   prepared.marked(try prepared.find(query))
 }
 
@@ -90,6 +90,24 @@ test "a tone number may follow u:" {
   expect text.find(each("nvren", "nuren"))?.score.complete == 5
   expect text.find("nv3ren")?.score.complete == 6
   expect text.find("nv2ren") is none
+}
+
+test "a commonness in full width isn't taken for a syllable" {
+  text = Item.new(parse_table("今日 kyou {each("90％", "９０％", "９０% ＃today")}"), "今日中")
+  found = text.find("kyou") else panic("no match")
+  expect text.marked(found) == "[今日]中" and found.score.rarity == 10
+}
+
+test "a number can be a syllable, if it's the only one or has a commonness after it" {
+  expect shown("第1十", "dai110", "第1 dai 1 100%\n十 10") == "[第1十]"
+}
+
+test "an entry that's added by a call may have what would be a slip in a table's text" {
+  var table = Table.new()
+  table.add("第1", "dai 1")
+  table.add("A|B", "ab")
+  text = Item.new(table, "第1A|B")
+  expect text.find("dai1ab") is some(found) and text.marked(found) == "[第1A|B]"
 }
 
 test "a character whose reading is only a hyphen still has to be typed" {

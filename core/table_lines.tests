@@ -33,6 +33,24 @@ test "a bad line is reported by its number" {
   }
 }
 
+test "a commonness and a comment may be in full width" {
+  line = each("今日 kyou 90％", "今日 kyou ９０％", "今日 kyou ９０% ＃today")
+  expect parse(line) == parse("今日 kyou 90%")
+}
+
+test "a commonness without its % is refused" {
+  line =
+    each("今日 kyou 90", "今日 kyou ９０", "今日 kyou 0.9", "今日 kyou 90 # today", "行 hang 20")
+  expect parse("北 bei\n{line}") fails LineError { line: 2, problem: :bad_commonness }
+}
+
+test "a word with a bar is refused if it has one syllable" {
+  expect parse("北 bei\n今日|は kyouwa") fails LineError {
+    line: 2,
+    problem: :bad_entry(:uneven(2, 1)),
+  }
+}
+
 test "an error says what's wrong" {
   message = {
     _ = parse("北京 bei jing 20")
