@@ -1,3 +1,5 @@
+import random { Rng }
+
 test "each line is added as an entry" {
   var expected = Table.new()
   expected.add("行", "háng", 20)
@@ -48,6 +50,57 @@ test "a word with a bar is refused if it has one syllable" {
   expect parse("北 bei\n今日|は kyouwa") fails LineError {
     line: 2,
     problem: :bad_entry(:uneven(2, 1)),
+  }
+}
+
+const words: List<Text> = ["今", "今日", "今日|は", "a|b|c", "|", "今｜日", "９０", "C＃", "1％"]
+const numbers: List<Text> = ["0", "90", "９0", "1234567890", "０.９", "0．9", ".5", "5."]
+
+const sounds: List<Text> = [
+  "kyou", "bei3", "3d", ".", "．", "1.2．3", "-1", "九", "²", "c#", "％a", "a|b",
+]
+
+fn one_of(edit rng: Rng, choices: [Text]) -> Text { choices[rng.below(choices.size)] }
+
+fn in_mixed_width(edit rng: Rng, ascii: Str) -> Text {
+  var mixed = ""
+  for narrow in ascii.chars {
+    wide = Char.of(u32(Int(narrow) + 0xfee0)) else panic("not a character")
+    mixed.push_char(if rng.chance(0.5) { wide } else { narrow })
+  }
+
+  mixed
+}
+
+test "a line means the entry that it was written from, or is refused by its number" (seed: u64) {
+  var rng = random.new(seed)
+  for line in 1..=50 {
+    word = one_of(edit rng, words)
+    syllables = List.filled_by(rng.below(4), _ => one_of(edit rng, sounds + numbers))
+    commonness: Commonness? = if rng.chance(0.5) { rng.below(101) } else { none }
+    var text = "\n".repeat(line - 1) + "{word} {syllables.join(" ")}"
+    if commonness is some(percent) { text += " " + in_mixed_width(edit rng, "{percent}%") }
+    if rng.chance(0.5) { text += " " + in_mixed_width(edit rng, "#") + " a comment" }
+
+    var expected = Table.new(), problem: LineProblem? = none
+    expected.add(word, syllables.join(" "), commonness else 100) catch error {
+      problem = :bad_entry(error)
+    }
+
+    if word.has('|') and syllables.size == 1 {
+      problem = :bad_entry(:uneven(word.count("|") + 1, 1))
+    }
+
+    if commonness is none and syllables.size > 1 and numbers.has(syllables[syllables.size - 1]) {
+      problem = :bad_commonness
+    }
+
+    parsed = parse(text) catch error {
+      expect error.line == line and error.problem == problem
+      continue
+    }
+
+    expect problem is none and parsed == expected
   }
 }
 
