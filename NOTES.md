@@ -6,7 +6,6 @@
 - **Are they still "initials" if they leave nothing off?** When each reading is one letter, `ao` and `a o` are both taken to be full readings, so rule 3 doesn't order them. Usually they tie. But `a o` scores higher on "あ お", where it matches the space too, and a separator can lower a score by ruling out a better match. Likewise `n` is a full way to type `n'`, so `n-a` can beat `n'-a` on a text that also has a commoner reading `n-`. They could only always tie if separators were ignored, and then `xi'an` would find 先.
 - **Should a typed tone number count toward completeness?** It does, like any digit. So with 啊 a1 and 北 bei3, `a1a1a1a1b` scores above `aaaabei` on 啊啊啊啊北, though below `a1a1a1a1bei`. If it didn't count, `bei3` would favor the title "北3" over "北".
 - **Should a word's commonness count once?** It counts for each syllable that's used, since a query may use just some of them. So for `asu`, `明日 asu 30%` comes before `亜酢 a su 60%`. It could be shared out among the syllables, but then one syllable of a rare word would look common.
-- **Should a table refuse what looks like a slip?** A reading can be any text, and so can a word with one syllable. So `今日 kyou 90`, `今日 kyou 90％` and `今日 kyou ＃today` read 今 as kyou and 日 as the last field, and `今日|は kyouwa` only applies to a text with that bar in it. Refusing these would also refuse a few entries that are meant.
 - **Should a query be forgiven more?** `shin osaka` doesn't find a word whose one syllable is `shin-osaka`, and `北京，大学` doesn't find 北京大学. Each could be allowed, at the cost of more matches.
 
 ## Rules that must always hold
@@ -27,4 +26,6 @@
 - A word's syllables apply wherever the whole word is in the text. A query may use just some of them, or mix them with other readings.
 - A reading's digits are tone numbers unless one of them comes first or two come together, as in `3d` and `akb48`. So `mp` counts as all of `mp3`. A tone number that's typed has to be the right one, after the whole syllable.
 - A Latin letter with a stroke or another variant shape counts as its plain letter, so `dong` finds đông. One that stands for several, such as æ, ß or Ⅲ, needs an entry to be typed as them.
-- In a table's text, a field that starts with # begins a comment. To give # itself a reading, use `Table.add`.
+- A table's text can't give a reading to #, ＃ or |. Use `Table.add` for those.
+- A bare number has at least one digit, and its decimal point may be in either width, so `.5` and `０．９` are bare numbers. `-1` and `1.2.3` are syllables.
+- Only | is a bar. A full-width ｜ is a character of the word.

@@ -44,7 +44,7 @@ demo/ has a larger table, with Japanese too. In this folder:
 A `Match` has a `score`, its `highlights`, and the `pieces` that say what each part of the query stands for. Positions are byte offsets, so a highlight is `item.text[span.start..span.end]`.
 
 ## The table
-`parse_table` takes lines like these, and `add` takes the same words and readings.
+`parse_table` takes lines like these, and `add` takes these words and readings too.
 ```text
 行       háng 20%   # How common the reading is, from 0% to 100%, which is the default.
 银行     yín háng   # A syllable for each character, so "yh" and "银h" work too.
@@ -52,6 +52,14 @@ A `Match` has a `score`, its `highlights`, and the `pieces` that say what each p
 今日|は  kyou wa    # A syllable for each part between bars.
 ```
 People may leave off any of a reading's tone marks (Latin or Zhuyin), tone numbers, apostrophes and hyphens, and may type ü as u or v. A reading may have `u:` for ü, as CC-CEDICT does, and can then be typed with the colon too. Readings can be in any script. None is built in, so kana need entries too, though one entry serves both hiragana and katakana.
+
+In a table's text:
+- A field that starts with # begins a comment.
+- A full-width ％ or ＃ works as % or # does, and a commonness may have full-width digits.
+- A line is refused as a bad commonness if its last field, before any comment, follows a syllable and is a bare number: digits of either width, with at most one decimal point. So `今日 kyou 90` is refused. If you mean the number as a syllable, put a commonness after it, as in `第1 dai 1 100%`.
+- A line is refused if its word has a bar but its reading has only one syllable, as in `今日|は kyouwa`.
+
+`add` refuses neither. It takes the number as a syllable, and the bar as a character of the word.
 
 ## Matching and ranking
 - A character is what a person sees as one, with its accents or variation selector. Case, width, accents on Latin letters, the kind of kana and the form of an apostrophe or a hyphen make no difference.

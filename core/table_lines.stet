@@ -28,20 +28,46 @@ pub fn parse(text: Str) -> Table fails LineError {
 fn add_line(edit table: Table, line: Str) fails LineProblem {
   // Any line may begin with a byte order mark, since the text may be several files joined.
   var fields = unicode.words(line.trim_prefix("\u{feff}"))
-  if fields.find_where(field => field.starts_with("#")) is some(comment) {
-    fields.truncate(comment)
-  }
-
+  if fields.find_where(begins_comment) is some(comment) { fields.truncate(comment) }
   if fields.is_empty() { return }
 
   word = fields.remove(0)
   var commonness: Commonness = 100
-  if fields.last()?.strip_suffix("%") is some(digits) {
+  last = with_narrow_numerals(fields.last() else fail :bad_entry(:empty_reading))
+  if last.strip_suffix("%") is some(digits) {
     commonness = parse_commonness(digits) else fail :bad_commonness
     _ = fields.pop()
+  } else if fields.size > 1 and is_bare_number(last) {
+    // A commonness that lacks its % would become the last character's syllable.
+    fail :bad_commonness
   }
+
+  // With one syllable, a bar would become a character that the text has to have.
+  if fields.size == 1 and word.has('|') { fail :bad_entry(:uneven(word.split('|').count(), 1)) }
 
   table.add(word, fields.join(" "), commonness) catch error { fail :bad_entry(error) }
 }
 
+fn begins_comment(field: Str) -> Bool { field.starts_with("#") or field.starts_with("＃") }
+
 fn parse_commonness(digits: Str) -> Commonness? { Commonness.of(try digits.to_int()) }
+
+fn is_bare_number(field: Str) -> Bool {
+  digits = field.bytes.count(byte => byte.is_digit())
+  points = field.count(".")
+  digits > 0 and points <= 1 and digits + points == field.size
+}
+
+// Only these are converted, since NFKC would also make digits of such characters as ² and ①.
+fn with_narrow_numerals(field: Str) -> Text {
+  var narrow = ""
+  for symbol in field.chars {
+    if symbol is '０'..='９' | '．' | '％' {
+      narrow.add(unicode.nfkc("{symbol}"))
+    } else {
+      narrow.push_char(symbol)
+    }
+  }
+
+  narrow
+}

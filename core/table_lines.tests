@@ -27,7 +27,8 @@ test "a comment runs from its first # to the end of the line" {
 }
 
 test "a bad line is reported by its number" {
-  percent = each("101%", "-1%", "0.5%", "%", "99999999999999999999%")
+  percent =
+    each("101%", "-1%", "0.5%", "%", "99999999999999999999%", "１０１％", "０．５％", "％", "²%")
   expect parse("北 bei\n\n行 hang {percent}") fails LineError { line: 3, problem: :bad_commonness }
   expect parse(each("北", "北 20%")) fails LineError {
     line: 1,
@@ -105,14 +106,20 @@ test "a line means the entry that it was written from, or is refused by its numb
 }
 
 test "an error says what's wrong" {
+  (line, expected) = each(
+    ("北京 bei jing shi", "line 1: the word has 2 parts, but its reading has 3 syllables"),
+    ("今日|は kyouwa", "line 1: the word has 2 parts, but its reading has 1 syllable"),
+    ("北京 bei jing 20", "line 1: the commonness has to be a whole number from 0% to 100%"),
+  )
+
   message = {
-    _ = parse("北京 bei jing 20")
+    _ = parse(line)
     ""
   } catch error {
     "{error}"
   }
 
-  expect message == "line 1: the word has 2 parts, but its reading has 3 syllables"
+  expect message == expected
 }
 
 test "no text makes the parser panic" (fields: List<Text>) {

@@ -18,7 +18,8 @@ EntryError is Shown {
       :empty_word => "the word, or a part of it, is empty"
       :empty_reading => "the word has no reading"
       :uneven(parts, syllables) =>
-        "the word has {parts.with_noun("part", "parts")}, but its reading has {syllables} syllables"
+        "the word has {parts.with_noun("part", "parts")}, but its reading has "
+          + syllables.with_noun("syllable", "syllables")
     }
   }
 }
