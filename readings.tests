@@ -98,6 +98,10 @@ test "a commonness in full width isn't taken for a syllable" {
   expect text.marked(found) == "[今日]中" and found.score.rarity == 10
 }
 
+test "a comment isn't taken for a syllable" {
+  expect shown("今日", "kyou", "今日 kyou {each("#today", "＃today")}") == "[今日]"
+}
+
 test "a number can be a syllable, if it's the only one or has a commonness after it" {
   expect shown("第1十", "dai110", "第1 dai 1 100%\n十 10") == "[第1十]"
 }

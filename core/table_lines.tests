@@ -26,6 +26,19 @@ test "a comment runs from its first # to the end of the line" {
   expect parse("北 bei # north, #1 20%") == parse("北 bei")
 }
 
+test "a comment begins at any field that starts with #, whatever follows the #" {
+  entry = each("", "今日 kyou ", "今日 kyou 90%\t", "今日|は kyou wa\u{3000}")
+  comment = each("#", "＃") + each("", "today", "#", "90", "90%", "今日 kyou", "\u{fe0f}\u{20e3}")
+  expect parse(entry + comment) == parse(entry)
+}
+
+test "a # that's later in a field is part of it" {
+  field = "c" + each("#", "＃") + each("", "m")
+  var expected = Table.new()
+  expected.add(field, field)
+  expect parse("{field} {field}") == expected
+}
+
 test "a bad line is reported by its number" {
   percent =
     each("101%", "-1%", "0.5%", "%", "99999999999999999999%", "１０１％", "０．５％", "％", "²%")
