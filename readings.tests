@@ -72,6 +72,13 @@ test "each of a reading's tones, apostrophes and hyphens may be left off" {
   expect found?.pieces is some([only]) and only.kind == :full
 }
 
+test "a hyphen may be left off a reading whose digits may not" {
+  text = Item.new(parse_table("轰炸机 b-52"), "轰炸机")
+  found = text.find("b52") else panic("no match")
+  expect text.marked(found) == "[轰炸机]" and found.score.complete == 3
+  expect text.find("b2") is none
+}
+
 test "a tone that's typed has to be the right one, in its place" {
   text = Item.new(parse_table("北京 bei3jing1"), "北京")
   expect text.find(each("bei1jing", "beijing3", "be3ijing", "bei33jing", "b3")) is none

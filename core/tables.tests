@@ -121,6 +121,15 @@ test "the digits of a number have to be typed" {
   expect optional_keys(characters.keys(each("1", "3d", "akb48", "10no1"))).is_empty()
 }
 
+test "a mark may be left off whatever else is in the reading" {
+  mark = each("-", "'", "ˉ", "ˊ", "ˇ", "\u{2cb}", "˙")
+  rest = characters.keys(each("b", "b52", "3d", "10", "きー", "จิง", "lu:"))
+  for at in 0..=rest.size {
+    optional = optional_keys(rest[..at] + characters.keys(mark) + rest[at..])
+    expect optional.filter(key => not is_digit(key)) == characters.keys(mark)
+  }
+}
+
 test "an entry that can't be lined up with its word is refused" {
   var table = Table.new()
   expect table.add("", each("a", "a b")) fails :empty_word

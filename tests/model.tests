@@ -5,7 +5,14 @@ import readings { Item, Kind, Match, Score, Table }
 
 // Each of these is one character, though the flag and the last word have two code points. A world's
 // readings are made of one pair of sounds.
-const sound_pairs: List<List<Text>> = [["a", "b"], ["u", "v"], ["д", "ゖ"], ["ぁ", "ゔ"]]
+const sound_pairs: List<List<Text>> = [
+  ["a", "b"],
+  ["u", "v"],
+  ["д", "ゖ"],
+  ["ぁ", "ゔ"],
+  ["b", "3"],
+]
+
 const words: List<Text> = ["甲", "乙", "丙\u{20dd}"]
 const separators: List<Text> = [" ", "'", "-"]
 const punctuation: List<Text> = ["·", "🇯🇵", "ー", "˙", ":"]
@@ -130,6 +137,8 @@ fn World.item(self, edit rng: Rng, text: [Text]) -> Item {
 // Each of a syllable's tones, apostrophes and hyphens is either typed or left off. Its u: is typed
 // as ü is, or else as it's written.
 fn spellings(syllable: [Text]) -> List<List<Text>> {
+  has_number = syllable[0] == "3" or syllable.join("").contains("33")
+  marks = separators + tones.filter(tone => not (has_number and tone == "3"))
   var all = List<List<Text>>()
   for (umlaut, has_colon) in [("u", false), ("v", false), ("u", true), ("v", true)] {
     var ways: List<List<Text>> = [[]]
@@ -141,7 +150,7 @@ fn spellings(syllable: [Text]) -> List<List<Text>> {
       }
 
       typed = ways.map(way => way + keys)
-      ways = if tones.has(symbol) or separators.has(symbol) { ways + typed } else { typed }
+      ways = if marks.has(symbol) { ways + typed } else { typed }
     }
 
     for way in ways { all.push_unique(way) }
