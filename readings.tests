@@ -79,6 +79,11 @@ test "a hyphen may be left off a reading whose digits may not" {
   expect text.find("b2") is none
 }
 
+test "a letter with several code points can't be left off a reading" {
+  expect shown("京", "จิง", "京 จิง") == "[京]"
+  expect shown("京", "ง", "京 จิง") is none
+}
+
 test "a tone that's typed has to be the right one, in its place" {
   text = Item.new(parse_table("北京 bei3jing1"), "北京")
   expect text.find(each("bei1jing", "beijing3", "be3ijing", "bei33jing", "b3")) is none

@@ -130,6 +130,20 @@ test "a mark may be left off whatever else is in the reading" {
   }
 }
 
+test "nothing but a mark may be left off, in any script" {
+  set_time_limit(120s)
+  marks = characters.keys("0123456789'-ˉˊˇ\u{2cb}˙")
+  for code in 0..0x2_0000 {
+    symbol = Char.of(u32(code)) else continue
+
+    // A combining code point makes a cluster with what's before it.
+    for base in ["จ", "˙"] {
+      keys = characters.keys("{base}{symbol}")
+      expect Set.of(optional_keys(keys)) == Set.of(keys.filter(key => marks.has(key)))
+    }
+  }
+}
+
 test "an entry that can't be lined up with its word is refused" {
   var table = Table.new()
   expect table.add("", each("a", "a b")) fails :empty_word

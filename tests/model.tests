@@ -3,14 +3,15 @@
 import random { Rng }
 import readings { Item, Kind, Match, Score, Table }
 
-// Each of these is one character, though the flag and the last word have two code points. A world's
-// readings are made of one pair of sounds.
+// Each of these is one character, though some have two code points. A world's readings are made of
+// one pair of sounds.
 const sound_pairs: List<List<Text>> = [
   ["a", "b"],
   ["u", "v"],
   ["д", "ゖ"],
   ["ぁ", "ゔ"],
   ["b", "3"],
+  ["จิ", "ง"],
 ]
 
 const words: List<Text> = ["甲", "乙", "丙\u{20dd}"]
