@@ -271,3 +271,12 @@ test "a limit keeps the best" {
   expect ranked(["北"], "b", 9) == "[北]"
   expect ranked([], "b") == ""
 }
+
+test "each of a hundred spaces at the start of a query has its piece" {
+  query = " ".repeat(100) + "bj"
+  table = parse_table("北京 bei jing")
+  items = ["新 北京", "北京"].map(text => Item.new(table, text))
+  hits = search(items, query, each(none, some(2), some(10)))
+  expect hits.map(hit => items[hit.index].marked(hit.found)) == ["[北京]", "新[ 北京]"]
+  expect hits.map(hit => hit.found.pieces.size) == [102, 102]
+}

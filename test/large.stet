@@ -45,6 +45,23 @@ fn check(label: Str, passes: fn() -> Bool) {
   if not timed(label, passes) { panic("the answer was wrong") }
 }
 
+// A search that takes 0.04 seconds may take a second with these separators before it. The limit is
+// kept as a ratio, so that it means the same on a slower machine.
+fn check_lead(label: Str, items: [Item], lead: Str) {
+  allowed = time_to_search(items, "bj") * 25
+  for rest in ["", "bj"] {
+    taken = time_to_search(items, lead + rest)
+    Console.print("{label}, then \"{rest}\": {taken}")
+    if taken > allowed { panic("leading separators made the search slow") }
+  }
+}
+
+fn time_to_search(items: [Item], query: Str) -> Duration {
+  start = Clock.monotonic()
+  if readings.search(items, query, limit: 10).size != 10 { panic("the answer was wrong") }
+  Clock.monotonic() - start
+}
+
 fn main() {
   var rng = random.new(1)
   var table = large_table(edit rng)
@@ -68,6 +85,8 @@ fn main() {
     "a hundred spaces",
     () => readings.search(items[..10_000], " ".repeat(100) + "v").is_empty(),
   )
+
+  check_lead("spaces", items, " ".repeat(100))
 
   book = random_title(edit rng, 100_000)
   text = book.map(character).join("")
