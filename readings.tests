@@ -280,3 +280,17 @@ test "each of a hundred spaces at the start of a query has its piece" {
   expect hits.map(hit => items[hit.index].marked(hit.found)) == ["[北京]", "新[ 北京]"]
   expect hits.map(hit => hit.found.pieces.size) == [102, 102]
 }
+
+test "where several leading separators could match the text's, a limit doesn't change which do" {
+  (text, query, matched) = each(
+    ("新 北京", " ".repeat(100) + "bj", "99"),
+    ("新  北京", " ".repeat(100) + "bj", "97 98"),
+    (" - 北京", " ".repeat(100) + "bj", "97 99"),
+    ("a b 北京", " -".repeat(50) + "bj", "96"),
+    ("a b 北京", " ".repeat(100), "98"),
+  )
+
+  hits = search([item(text), item("西安西安西安")], query, each(none, some(1)))
+  entered = hits[0].found.pieces.filter(piece => piece.kind == :itself)
+  expect entered.map(piece => "{piece.query.start}").join(" ") == matched
+}

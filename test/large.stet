@@ -45,6 +45,13 @@ fn check(label: Str, passes: fn() -> Bool) {
   if not timed(label, passes) { panic("the answer was wrong") }
 }
 
+fn check_leads(items: [Item]) {
+  check_lead("spaces", items, " ".repeat(100))
+  check_lead("hyphens", items, "-".repeat(100))
+  check_lead("apostrophes", items, "'".repeat(100))
+  check_lead("mixed separators", items, " －’\t\u{3000}".repeat(20))
+}
+
 // A search that takes 0.04 seconds may take a second with these separators before it. The limit is
 // kept as a ratio, so that it means the same on a slower machine.
 fn check_lead(label: Str, items: [Item], lead: Str) {
@@ -86,7 +93,16 @@ fn main() {
     () => readings.search(items[..10_000], " ".repeat(100) + "v").is_empty(),
   )
 
-  check_lead("spaces", items, " ".repeat(100))
+  check_leads(items)
+
+  // Each of these titles has a use for a separator, as one of its characters or in a reading.
+  table.add("様", "-sama")
+  table.add("ー", "-")
+  extras = [" ", "-", "'", "様", "ー"]
+  check_leads(List.filled_by(20_000, i => {
+    text = items[i].text
+    Item.new(table, "{text[..15]}{extras[i % extras.size]}{text[15..]}")
+  }))
 
   book = random_title(edit rng, 100_000)
   text = book.map(character).join("")

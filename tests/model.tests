@@ -327,6 +327,26 @@ test "a search returns the best of the items that match, in order" (seed: u64, l
   worlds = List.filled_by(30, _ => random_world(edit rng, sounds))
   items = worlds.map(world => world.item(edit rng, world.text))
   query = some_of(edit rng, sounds + words[..1], 0, 3).join("")
+  check_search(items, query, limit)
+}
+
+test "separators at the start of a query count wherever a text or a reading has them" (seed: u64) {
+  var rng = random.new(seed)
+  sounds = random_sounds(edit rng)
+  items = List.filled_by(30, _ => {
+    var world = random_world(edit rng, sounds + ["-", "'"])
+    world.text = with_strays(edit rng, world.text, optional, 4)
+    world.item(edit rng, written(edit rng, world.text))
+  })
+
+  for _ in 0..4 {
+    lead = some_of(edit rng, some_of(edit rng, separators, 1, 4), 1, 12)
+    query = lead + some_of(edit rng, sounds + words[..1], 0, 2)
+    check_search(items, written(edit rng, query).join(""), rng.below(items.size))
+  }
+}
+
+fn check_search(items: [Item], query: Str, limit: Size) {
   var hits = List<readings.Hit>()
   for index, item in items {
     if item.find(query) is some(found) { hits.push(readings.Hit { index, found }) }
