@@ -10,6 +10,7 @@ pub module
 
 import ./core/characters { Character, are_in_order }
 import ./core/lattice { Lattice }
+import ./core/leads { Lead }
 import ./core/pieces { account_for, is_whole, pieces_of }
 import ./core/promises
 import ./core/routes
@@ -88,10 +89,11 @@ pub fn search(items: [Item], query: Str, limit: Size? = none) -> List<Hit> {
   }
 
   symbols = characters.split(query)
+  lead = lead_worth_cutting(symbols, items.size, limit)
   var hits = List<Hit>()
   for index, item in items {
     invariant every hit in hits {
-      hit.index < index and items[hit.index].find_symbols(symbols) == hit.found
+      hit.index < index and items[hit.index].find_to_rank(symbols, lead) == hit.found
     }
 
     invariant every i in 0..hits.size {
@@ -99,16 +101,46 @@ pub fn search(items: [Item], query: Str, limit: Size? = none) -> List<Hit> {
     }
 
     invariant every i in 0..index {
-      items[i].find_symbols(symbols) is none or any hit in hits { hit.index == i }
+      items[i].find_to_rank(symbols, lead) is none or any hit in hits { hit.index == i }
     }
 
-    if item.find_symbols(symbols) is some(found) { hits.push(Hit { index, found }) }
+    if item.find_to_rank(symbols, lead) is some(found) { hits.push(Hit { index, found }) }
   }
 
   hits.sort_with((a, b) => a.found.score.beats(b.found.score))
   if limit is some(count) { hits.truncate(count) }
+
+  // Only the hits that are left need a piece for every separator.
+  spec ranked = hits
+  for i in 0..hits.size {
+    invariant hits.size == ranked.size and every j in 0..hits.size {
+      hits[j].index == ranked[j].index and hits[j].found.score == ranked[j].found.score
+    }
+
+    invariant every j in 0..i { items[hits[j].index].find_symbols(symbols) == hits[j].found }
+    invariant every j in i..hits.size { hits[j] == ranked[j] }
+
+    item = items[hits[i].index]
+    if lead.spare(item.lattice, symbols) > 0 {
+      hits[i].found = item.find_symbols(symbols) else panic("spare separators rule no match out")
+    }
+  }
+
   hits
 }
+
+// Cutting the lead means searching each hit twice. That pays if the limit leaves most items out, or
+// if the lead is long and what follows it can. Otherwise this returns an empty lead.
+fn lead_worth_cutting(query: [Character], item_count: Size, limit: Size?) -> Lead {
+  claim result.begins(query)
+
+  lead = Lead.of(query)
+  keeps_few = limit is some(count) and count <= item_count / 2
+  if keeps_few or long_lead <= lead.size < query.size { lead } else { Lead {} }
+}
+
+// With this many separators, cutting breaks even on a query that two thirds of the items match.
+const long_lead = 4
 
 spec fn Hit.outranks(self, index: Int, score: Score) -> Bool {
   @found.score.beats(score) or (@found.score == score and @index < index)
@@ -145,6 +177,16 @@ pub fn Item.find(self, query: Str) -> Match? {
 
   proof promises.own_characters_match(@lattice)
   @find_symbols(characters.split(query))
+}
+
+// The match has the right score, but its pieces leave out the lead's spare separators.
+fn Item.find_to_rank(self, query: [Character], lead: Lead) -> Match? {
+  proved require are_in_order(query) and lead.begins(query)
+  claim if @find_symbols(query) returns whole { result?.score == whole?.score }
+
+  rest = query[lead.spare(@lattice, query)..]
+  proof leads.best_scores_agree(@lattice, query, rest)
+  @find_symbols(rest)
 }
 
 fn Item.find_symbols(self, query: [Character]) -> Match? {

@@ -14,6 +14,9 @@ pub data Route { score: Score, steps: List<Step> }
 // The character of the text at which the route begins.
 pub spec fn Route.start(self) -> Int { @steps.first()?.start.character else @score.leading }
 
+// A route for claims, whose number of steps has no limit.
+pub spec data Walk { start: Size, steps: List<Step> }
+
 // The end of a partial route. One that has only just started has no link.
 data Node { at: Position, score: Score, link: Link? }
 
@@ -42,6 +45,14 @@ pub fn best(lattice: Lattice, query: [Character]) -> Route? {
     }
   }
 
+  // Nor is one that's too long for a list, which a proof may build.
+  claim every walk: Walk {
+    if is_match(lattice, query, walk.start, walk.steps) {
+      result is some(route)
+        and not total_of(size, query, walk.start, walk.steps).is_above(exact(route.score))
+    }
+  }
+
   visited = explore(lattice, query)
   prove every start: Int {
     every other: List<Step> {
@@ -54,6 +65,17 @@ pub fn best(lattice: Lattice, query: [Character]) -> Route? {
     }
   } by {
     every_route_is_covered(lattice, query, visited, start, other)
+  }
+
+  prove every walk: Walk {
+    if is_match(lattice, query, walk.start, walk.steps) {
+      any node in visited {
+        node.at.symbol == query.size
+          and not total_of(size, query, walk.start, walk.steps).is_above(exact(node.score))
+      }
+    }
+  } by {
+    every_route_is_covered(lattice, query, visited, walk.start, walk.steps)
   }
 
   last = try best_finished(visited, query.size)

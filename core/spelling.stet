@@ -79,3 +79,55 @@ pub proof fn spelling_goes_on(
 
   if limit > 0 { spelling_goes_on(reading, done, symbols, next, limit - 1) }
 }
+
+pub spec fn Reading.begins_with(self, key: Key) -> Bool {
+  any i in 0..@keys.size { @can_skip(0, i) and @keys[i] == key }
+}
+
+pub spec fn Reading.begins_with_both(self, first: Key, second: Key) -> Bool {
+  any i in 0..@keys.size {
+    @can_skip(0, i)
+      and @keys[i] == first
+      and any j in i + 1..@keys.size { @can_skip(i + 1, j) and @keys[j] == second }
+  }
+}
+
+pub spec fn Reading.begins_as(self, symbols: [Character]) -> Bool {
+  (symbols.size < 1 or @begins_with(symbols[0].key))
+    and (symbols.size < 2 or @begins_with_both(symbols[0].key, symbols[1].key))
+}
+
+pub proof fn spellings_begin_the_reading(reading: Reading, symbols: [Character]) {
+  require reading.is_begun(symbols)
+  claim reading.begins_as(symbols)
+
+  prove every count: Size {
+    if reading.is_spelled(count, symbols) { reading.begins_as(symbols) }
+  } by {
+    first_keys_are_reached(reading, count, symbols)
+  }
+}
+
+proof fn first_keys_are_reached(reading: Reading, count: Size, symbols: [Character]) {
+  decreases count
+  require reading.is_spelled(count, symbols)
+  claim reading.begins_as(symbols)
+  claim if symbols.is_empty() { reading.can_skip(0, count) }
+  claim if symbols.size == 1 {
+    any i in 0..count {
+      reading.can_skip(0, i)
+        and reading.keys.get(i) == symbols[0].key
+        and reading.can_skip(i + 1, count)
+    }
+  }
+
+  if count > 0 {
+    spec is_left_off =
+      reading.optional.has(reading.keys[count - 1]) and reading.is_spelled(count - 1, symbols)
+    first_keys_are_reached(
+      reading,
+      count - 1,
+      if is_left_off { symbols } else { symbols[..symbols.size - 1] },
+    )
+  }
+}
