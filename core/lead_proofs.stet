@@ -126,12 +126,6 @@ proof fn cut_keeps_the_rank(lead: Lead, lattice: Lattice, query: [Character], bo
     }
   } by {
     route_can_be_padded(lattice, query, bounds[0], start, route)
-    end_is_a_match(
-      lattice,
-      query,
-      route.last()?.end.character else start,
-      total_of(size, rest, start, route),
-    )
   }
 
   prove every start: Int {
@@ -174,7 +168,6 @@ proof fn route_can_be_padded(
       total_of(size, rest, start, earlier),
     )
   } else {
-    start_is_reached(lattice, query, start)
     separators_are_free(lattice, query, start, 0, cut, starting_total(size, start))
   }
 }
@@ -222,7 +215,6 @@ proof fn route_can_be_cut(
     route_can_be_cut(lead, lattice, query, bounds, start, earlier)
     step_can_be_cut(lead, lattice, query, bounds, last, total_of(size, query, start, earlier))
   } else {
-    start_is_reached(lattice, query[bounds[0]..], start)
     catches_up(lead, lattice, query, bounds, start, 0, 0, starting_total(size, start))
   }
 }
@@ -296,7 +288,6 @@ proof fn catches_up(
   claim keeps_up(lattice, query, bounds, at, symbol, total)
 
   separators_are_free(lattice, query[cut..], at, used, goal - cut, total)
-  if goal == query.size { end_is_a_match(lattice, query[cut..], at, total) }
 }
 
 proof fn step_has_a_stand_in(
@@ -320,9 +311,6 @@ proof fn step_has_a_stand_in(
   } by {
     spelling.spellings_begin_the_reading(reading, typed)
   }
-
-  prove can_begin(lattice, step.start.character, key)
-  prove has_key(query, low, high, key)
 }
 
 // A step can be taken wherever another query has the same symbols, or one with the same key.
@@ -352,7 +340,6 @@ proof fn step_can_move(
     end: Position { ..step.end, symbol: end },
   }
 
-  prove moved.typed(other) == other[symbol..end]
   prove every reading in lattice.readings_from(step.start.character) {
     every count: Size {
       reading.is_spelled(count, moved.typed(other)) == reading.is_spelled(count, typed)
@@ -363,8 +350,8 @@ proof fn step_can_move(
     }
   }
 
-  prove is_step(lattice, other, moved)
-  prove total.plus(other, moved) == total.plus(query, step)
+  // So the step is allowed there too, and adds the same to the score.
+  prove is_step(lattice, other, moved) and total.plus(other, moved) == total.plus(query, step)
   step_is_reached(lattice, other, moved, total)
 }
 
@@ -397,7 +384,6 @@ proof fn separators_are_free(
     spec step = Step { kind: :separator, start, end: Position { ..start, symbol: to }, rarity: 0 }
     separators_are_free(lattice, query, at, from, to - 1, total)
     step_is_reached(lattice, query, step, total)
-    prove total.plus(query, step) == total
   }
 }
 
@@ -430,9 +416,4 @@ proof fn end_is_reached(lattice: Lattice, query: [Character], walk: Walk) {
   spec at = walk.steps.last()?.end.character else walk.start
   spec total = total_of(lattice.characters.size, query, walk.start, walk.steps)
   claim reaches(lattice, query, at, walk.steps.last()?.end.symbol else 0, total)
-}
-
-proof fn end_is_a_match(lattice: Lattice, query: [Character], at: Int, total: Total) {
-  require reaches(lattice, query, at, query.size, total)
-  claim can_score(lattice, query, total)
 }

@@ -49,7 +49,6 @@ pub fn Lead.spare(self, lattice: Lattice, query: [Character]) -> Size {
       }
     }
 
-    prove @is_kept(lattice, query, at, spare, high)
     spec bounds[at] = spare
   }
 
