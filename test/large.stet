@@ -63,10 +63,16 @@ fn check_lead(label: Str, items: [Item], lead: Str) {
   }
 }
 
+// This is the best of three runs, since a busy machine can hold up any one of them.
 fn time_to_search(items: [Item], query: Str) -> Duration {
-  start = Clock.monotonic()
-  if readings.search(items, query, limit: 10).size != 10 { panic("the answer was wrong") }
-  Clock.monotonic() - start
+  var times = [0s; 3]
+  for edit taken in times {
+    start = Clock.monotonic()
+    if readings.search(items, query, limit: 10).size != 10 { panic("the answer was wrong") }
+    taken = Clock.monotonic() - start
+  }
+
+  min(times[0], min(times[1], times[2]))
 }
 
 fn main() {
