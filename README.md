@@ -76,7 +76,11 @@ Results are ordered by these, each of which breaks the ties of the one before. I
 6. The match starts earlier.
 
 ## Speed
-A query over 100,000 titles of ten characters takes one or two tenths of a second, and each space, apostrophe or hyphen at its start adds as much again. The combinations of readings are never listed. At worst, the time and memory for an item grow with its length times the query's, as when one character is repeated: 1,000 of those against 2,000 keystrokes take about 3 seconds and 175 MB. The package sets no limit on either length, so a server should.
+A query over 100,000 titles of ten characters takes one or two tenths of a second. The combinations of readings are never listed. At worst, the time and memory for an item grow with its length times the query's, as when one character is repeated: 1,000 of those against 2,000 keystrokes take about 3 seconds and 175 MB. The package sets no limit on either length, so a server should.
+
+With a `limit`, a hundred spaces, apostrophes or hyphens at the start of a query add little. Each item is ranked with just the end of that run, from the first separator that it needs. Each separator that isn't cut adds about a microsecond for a title of ten characters. That leaves some searches slow:
+- Every hit that's returned is matched against all of them. So a hundred spaces alone, with no limit, take about 7 seconds over those titles.
+- Few or none are cut for an item that needs one from early in the run, as a title with a space does if one space is followed by 99 hyphens, or for an item with a reading that begins with two of them, such as `--`.
 
 ## What's proved, and what's tested
 Proved, for every call that returns:
@@ -87,10 +91,10 @@ Proved, for every call that returns:
 - **Initials.** On any one item, a query that can match with nothing shortened scores above every query with fewer letters and digits, or with as many and less punctuation. No separators in either change that. So `aoino` beats `a o i n`, and `きー` beats `き`.
   - Initials that leave off only an apostrophe or a hyphen, as `n` does for `n'`, don't score higher if both queries have the same separators. They can if one of those separators is also in a reading of the item, as NOTES.md shows.
   - If none of a match's separators stands for anything in the text, the query without them scores at least as well.
-- **Search.** Each hit is its item's best match, and no item is listed twice. No hit comes after a worse one, and ties stay in order. There are at most `limit` hits, and an item that matches is only left out if that many rank above it.
+- **Search.** Each hit is its item's best match, and no item is listed twice. No hit comes after a worse one, and ties stay in order. There are at most `limit` hits, and an item that matches is only left out if that many rank above it. All of this holds however many separators the query starts with.
 
 The proofs take two things as given, which are only tested:
 - How a text is split into characters, which of those count as the same, and which are letters, punctuation or separators. The tests try every capital letter, every Latin letter, the katakana from ァ to ヶ, the accents from U+0300 to U+036F, and all of full-width ASCII.
-- How an entry or a table's text becomes a word and its readings: syllables, tones, ü, which marks may be left off, commonness, and which entries are refused.
+- How an entry or a table's text becomes a word and its readings: syllables, tones, ü and `u:`, which marks may be left off, commonness, comments, and which entries are refused.
 
 tests/model.tests compares the package with a model that does list every combination, on tables, texts and queries in mixed case, width, accents and kana. Speed is only tested too. Indexes and arithmetic are checked at run time.

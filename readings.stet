@@ -130,7 +130,7 @@ pub fn search(items: [Item], query: Str, limit: Size? = none) -> List<Hit> {
 }
 
 // Cutting the lead means searching each hit twice. That pays if the limit leaves most items out, or
-// if the lead is long and what follows it can. Otherwise this returns an empty lead.
+// if the lead is long and the rest of the query may rule items out. Otherwise the result is empty.
 fn lead_worth_cutting(query: [Character], item_count: Size, limit: Size?) -> Lead {
   claim result.begins(query)
 
