@@ -13,6 +13,6 @@ Bugs, worst first. Each is fixed.
 | `東 đông` | `dong` | A match, since accents make no difference | No match |
 | Two files joined, the second with a byte order mark | Its first entry | A match, as when that file is read alone | The entry was lost, with no error |
 
-For the owner to decide:
+Left for the owner, and since settled or mended:
 - The open questions in NOTES.md. The cases that they give were tried, and left as they are.
 - Separators at the start of a query are slow, since each is tried at every character of every item. A hundred spaces over 100,000 titles take 12 seconds, even with a `limit`. That's within README.md's bound, and a caller can trim the query. Doing it in the package would take a special case in the search, since each space needs a piece.
