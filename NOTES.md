@@ -1,7 +1,8 @@
 # Notes
 
 ## Open questions
-- **Should a full-width ｜ be a bar?** Only ％, ＃ and numbers are said to work in full width. So in `今日｜は kyouwa` it's a character of the word, and the line is accepted, though it's probably a slip.
+- **May several long vowels in a row be left off?** The rule needs a kana that's typed in romaji just before each one, so only the first may. `ra` is all of the reading らー, but only the start of らーー.
+- **Should ん and っ look past punctuation, or at a title's own Latin letters?** "What follows" is only the readings of the very next character. So `shimbun` doesn't find シン・ブン, and `samba` doesn't find サンba, though `shinbun` and `sanba` do.
 
 ## Rules that must always hold
 1. Every symbol that I type is accounted for by exactly one matched piece, in order.
@@ -16,6 +17,10 @@
 10. A reading with `u:` is found by all that would find it with ü.
 11. A table's line that's refused is named by its number.
 12. Separators at the start of a query give the same hits, scores, pieces and highlights as matching each item against the whole query, whatever the limit.
+13. With romaji on, every spelling that README.md's rules allow finds its title, and rules 1, 3, 4 and 8 hold for it. A match's initials are those of its own pieces.
+14. Turning romaji on never loses a match, or lowers an item's score.
+15. A query with no Latin letter gets the same hits and scores with romaji on as off.
+16. A syllable of 200 kana is added, prepared and matched within a second, however many spellings it has. A query over 100,000 titles of ten kana takes under half a second.
 
 ## Other rules
 - Where each reading is one letter, or only an apostrophe or a hyphen is left off, both queries are full readings, and needn't tie. So `a o` beats `ao` on "あ お", and `n-a` can beat `n'-a` on a text that also has a commoner reading `n-`.
@@ -28,5 +33,10 @@
 - A word's syllables apply wherever the whole word is in the text. A query may use just some of them, or mix them with other readings.
 - A reading's digits are tone numbers unless one of them comes first or two come together, as in `3d` and `akb48`. So `mp` counts as all of `mp3`. A tone number that's typed has to be the right one, after the whole syllable.
 - A Latin letter with a stroke or another variant shape counts as its plain letter, so `dong` finds đông. One that stands for several, such as æ, ß or Ⅲ, needs an entry to be typed as them.
-- To give #, ＃ or | itself a reading, use `Table.add`.
+- To give #, ＃, | or ｜ itself a reading, use `Table.add`. Only a table's text takes a word's ｜ as a bar.
 - A bare number has at least one digit, and its decimal point may be in either width, so `.5` and `０．９` are bare numbers. `-1` and `1.2.3` are syllables.
+- In romaji, ヷ, ヸ, ヹ and ヺ are va, vi, ve and vo, and rare small kana such as ゎ, ヶ and ㇰ are spelled as their large ones. Repeat marks such as ゝ, and ligatures such as ゟ, need entries.
+- A pair's two kana are next to each other, and so are a kana and its long vowel. So the う of the reading と-う has to be typed.
+- If the rest of a syllable may all be left off, as in しん-, what follows its ん or っ is the title's next character.
+- A reading with ü is two readings, one with u and one with v. So っü in one syllable is `vv`, and not `vu`.
+- A query's Latin letters include whatever counts as the same as one, such as ō, ｏ and ⓞ.
