@@ -126,6 +126,14 @@ test "an entry that's added by a call may have what would be a slip in a table's
   expect text.find("dai1ab") is some(found) and text.marked(found) == "[第1A|B]"
 }
 
+test "a full-width bar is a character of a word that's added by a call" {
+  var table = Table.new()
+  table.add("A｜B", "ab")
+  table.add("C｜D", "x y z")
+  text = Item.new(table, "A｜BC｜D")
+  expect text.find("abxyz") is some(found) and text.marked(found) == "[A｜BC｜D]"
+}
+
 test "a character whose reading is only a hyphen still has to be typed" {
   text = Item.new(parse_table("一 -"), "a一b")
   expect text.find("a-b") is not none

@@ -31,7 +31,7 @@ fn add_line(edit table: Table, line: Str) fails LineProblem {
   if fields.find_where(begins_comment) is some(comment) { fields.truncate(comment) }
   if fields.is_empty() { return }
 
-  word = fields.remove(0)
+  word = fields.remove(0).replace("｜", "|")
   var commonness: Commonness = 100
   last = with_narrow_numerals(fields.last() else fail :bad_entry(:empty_reading))
   if last.strip_suffix("%") is some(digits) {

@@ -67,11 +67,17 @@ test "a word with a bar is refused if it has one syllable" {
   }
 }
 
+test "a word's bar may be in full width" {
+  expect parse("今日｜は kyou wa") == parse("今日|は kyou wa")
+  expect parse("a｜b|c｜d e f g h") == parse("a|b|c|d e f g h")
+  expect parse("今日｜は kyouwa") fails LineError { line: 1, problem: :bad_entry(:uneven(2, 1)) }
+}
+
 const words: List<Text> = ["今", "今日", "今日|は", "a|b|c", "|", "今｜日", "９０", "C＃", "1％"]
 const numbers: List<Text> = ["0", "90", "９0", "1234567890", "０.９", "0．9", ".5", "5."]
 
 const sounds: List<Text> = [
-  "kyou", "bei3", "3d", ".", "．", "1.2．3", "-1", "九", "²", "c#", "％a", "a|b",
+  "kyou", "bei3", "3d", ".", "．", "1.2．3", "-1", "九", "²", "c#", "％a", "a|b", "a｜b",
 ]
 
 fn one_of(edit rng: Rng, choices: [Text]) -> Text { choices[rng.below(choices.size)] }
@@ -97,12 +103,13 @@ test "a line means the entry that it was written from, or is refused by its numb
     if rng.chance(0.5) { text += " " + in_mixed_width(edit rng, "#") + " a comment" }
 
     var expected = Table.new(), problem: LineProblem? = none
-    expected.add(word, syllables.join(" "), commonness else 100) catch error {
+    meant = word.replace("｜", "|")
+    expected.add(meant, syllables.join(" "), commonness else 100) catch error {
       problem = :bad_entry(error)
     }
 
-    if word.has('|') and syllables.size == 1 {
-      problem = :bad_entry(:uneven(word.count("|") + 1, 1))
+    if meant.has('|') and syllables.size == 1 {
+      problem = :bad_entry(:uneven(meant.count("|") + 1, 1))
     }
 
     if commonness is none and syllables.size > 1 and numbers.has(syllables[syllables.size - 1]) {
