@@ -1,7 +1,7 @@
 // A text with all the readings that can start at each of its characters. Every way to read the text
 // is a path through these, so the combinations never have to be listed.
 import ./characters { Character }
-import ./spelling { Reading }
+import ./reading { Reading }
 
 // Readings are shared with the table, since a large collection has the same ones many times over.
 pub data Placed { start: Size, reading: Frozen<Reading> }

@@ -4,7 +4,7 @@ import ./characters { Character, Key }
 import ./lattice { Lattice }
 import ./routes { Walk }
 import ./scores { Total, starting_total, total_of }
-import ./spelling { Reading }
+import ./spelling { Written }
 import ./steps { Position, Step, ends_at, is_match, is_route, is_step }
 
 part lead_proofs
@@ -68,8 +68,8 @@ fn Lead.use_of(self, lattice: Lattice, at: Size, key: Key) -> Use {
 
   var is_used = lattice.characters[at].key == key
   for reading in lattice.readings_at(at) {
-    done = reading.after(0, key) else continue
-    if @keys.any(next => reading.after(done, next) is not none) { return :in_a_row }
+    done = reading.spellings.after(0, key) else continue
+    if @keys.any(next => reading.spellings.after(done, next) is not none) { return :in_a_row }
     is_used = true
   }
 

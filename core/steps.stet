@@ -1,7 +1,8 @@
 // The rules of matching: the steps by which a query can move through a text.
 import ./characters { Character }
 import ./lattice { Lattice }
-import ./spelling { Rarity, Reading }
+import ./reading { Rarity, Reading }
+import ./spelling
 
 pub type Kind =
   | itself     // the character was entered as it is
@@ -78,9 +79,14 @@ pub spec fn is_match(lattice: Lattice, query: [Character], start: Int, steps: [S
 
 spec fn types_reading(query: [Character], step: Step, reading: Reading) -> Bool {
   typed = step.typed(query)
-  kind: Kind = if reading.is_spelled(reading.keys.size, typed) { :full } else { :shortened }
+  kind: Kind = if reading.spellings.is_spelled(reading.spellings.keys.size, typed) {
+    :full
+  } else {
+    :shortened
+  }
+
   typed.size > 0
-    and reading.is_begun(typed)
+    and reading.spellings.is_begun(typed)
     and step.kind == kind
     and step.end.character == step.start.character + reading.length
     and step.rarity == reading.rarity
@@ -126,24 +132,26 @@ fn add_reading_steps(edit steps: List<Step>, query: [Character], at: Position, r
   var done: Size = 0
   for end in at.symbol..query.size {
     // One position in the reading stands for every way to leave keys off so far.
-    invariant reading.is_spelled_up_to(done, query[at.symbol..end])
+    invariant reading.spellings.is_spelled_up_to(done, query[at.symbol..end])
     invariant every step: Step {
       steps.has(step)
         == ((old steps).has(step)
           or (step.start == at and step.end.symbol <= end and types_reading(query, step, reading)))
     }
 
-    next = reading.after(done, query[end].key)
+    next = reading.spellings.after(done, query[end].key)
     spec typed = query[at.symbol..end + 1]
-    proof spelling.spelling_goes_on(reading, done, typed, next, reading.keys.size)
+    proof spelling.spelling_goes_on(
+      reading.spellings, done, typed, next, reading.spellings.keys.size,
+    )
     prove every stop in end + 1..query.size + 1 {
-      if reading.is_begun(query[at.symbol..stop]) { reading.is_begun(typed) }
+      if reading.spellings.is_begun(query[at.symbol..stop]) { reading.spellings.is_begun(typed) }
     }
 
-    prove reading.is_begun(typed) == (next is not none)
+    prove reading.spellings.is_begun(typed) == (next is not none)
 
     done = next else return
-    kind: Kind = if reading.is_finished(done) { :full } else { :shortened }
+    kind: Kind = if reading.spellings.is_finished(done) { :full } else { :shortened }
     steps.push(at.step(kind, reading.length, end + 1 - at.symbol, reading.rarity))
   }
 }

@@ -2,7 +2,8 @@
 import unicode
 import ./characters { Character, Key, is_joiner }
 import ./lattice { Lattice, Placed }
-import ./spelling { Reading }
+import ./reading { Reading }
+import ./spelling { Written }
 
 part table_proofs
 
@@ -166,8 +167,7 @@ fn parse_entry(word: Str, written: Str, commonness: Commonness) -> Entry fails E
   for i, part in parts {
     for keys in spellings(syllables[i]) {
       reading = Reading {
-        keys,
-        optional: optional_keys(keys),
+        spellings: Written { keys, optional: optional_keys(keys) },
         length: part.size,
         rarity: 100 - commonness,
       }

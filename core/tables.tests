@@ -5,9 +5,9 @@ fn found(table: Table, text: Str) -> List<Text> {
   var all = List<Text>()
   for start in 0..lattice.characters.size {
     for reading in lattice.readings_at(start) {
-      keys = reading.keys.map(key => {
+      keys = reading.spellings.keys.map(key => {
         shown = if key is :single(c) { "{c}" } else { "?" }
-        if reading.optional.has(key) { "({shown})" } else { shown }
+        if reading.spellings.optional.has(key) { "({shown})" } else { shown }
       })
 
       all.push("{start}..{start + reading.length} {keys.join("")} {reading.rarity}")
