@@ -52,7 +52,11 @@ pub data Hit { index: Size, found: Match }
 //
 //     行    hang 20%
 //     银行  yin hang   # 100% if it's left out
-pub fn parse_table(text: Str) -> Table fails LineError { table_lines.parse(text) }
+//
+// `romaji` is as for `Table.new`.
+pub fn parse_table(text: Str, romaji: Bool = false) -> Table fails LineError {
+  table_lines.parse(text, romaji)
+}
 
 // Returns the items that match, best first, or only the best `limit` of them. Items with equal
 // scores stay in their order.

@@ -53,6 +53,12 @@ pub spec fn is_between(characters: [Character], offset: Int) -> Bool {
 // Returns true for every form of apostrophe and hyphen.
 pub fn is_joiner(key: Key) -> Bool { key is :single('\'' | '-') }
 
+pub fn is_latin_letter(key: Key) -> Bool { key is :single('a'..='z') }
+
+pub spec fn has_latin_letter(symbols: [Character]) -> Bool {
+  any symbol in symbols { is_latin_letter(symbol.key) }
+}
+
 fn role_of(key: Key, first: Char) -> Role {
   if first.is_space() or is_joiner(key) { return :separator }
 

@@ -22,6 +22,10 @@ pub fn Graph.after(self, states: [Size], key: Key) -> List<Size> {
   reached
 }
 
+pub fn Graph.has_edge(self, from: Size, key: Key) -> Bool {
+  @states[from].edges.any(edge => edge.key == key)
+}
+
 // The symbols are the keys along a path that leads to the state.
 pub spec fn Graph.reaches(self, symbols: [Character], state: Int) -> Bool {
   last = symbols.last() else return state == 0
@@ -44,4 +48,10 @@ pub spec fn Graph.is_begun(self, symbols: [Character]) -> Bool {
 
 pub spec fn Graph.is_spelled(self, symbols: [Character]) -> Bool {
   any state in 0..@states.size { @reaches(symbols, state) and @states[state].is_end }
+}
+
+pub spec fn Graph.has_key(self, key: Key) -> Bool {
+  any state in @states {
+    any edge in state.edges { edge.key == key }
+  }
 }

@@ -67,7 +67,7 @@ spec fn is_unambiguous(lattice: Lattice, query: [Character], step: Step) -> Bool
 spec fn is_in_a_reading(lattice: Lattice, symbol: Character) -> Bool {
   opaque
   any start in 0..lattice.characters.size {
-    any reading in lattice.readings_from(start) { reading.spellings.keys.has(symbol.key) }
+    any reading in lattice.readings_from(start) { reading.has_key(symbol.key) }
   }
 }
 

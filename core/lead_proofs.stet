@@ -45,13 +45,13 @@ spec fn are_separators(query: [Character], start: Int, end: Int) -> Bool {
 spec fn can_begin(lattice: Lattice, at: Size, key: Key) -> Bool {
   opaque
   lattice.characters.get(at)?.key == key
-    or any reading in lattice.readings_from(at) { reading.spellings.begins_with(key) }
+    or any reading in lattice.readings_from(at) { reading.begins_with(key) }
 }
 
 spec fn can_go_on(lattice: Lattice, at: Size, key: Key, keys: [Key]) -> Bool {
   opaque
   any reading in lattice.readings_from(at) {
-    any next in keys { reading.spellings.begins_with_both(key, next) }
+    any next in keys { reading.begins_with_both(key, next) }
   }
 }
 
@@ -307,9 +307,9 @@ proof fn step_has_a_stand_in(
 
   spec typed = step.typed(query)
   prove every reading in lattice.readings_from(step.start.character) {
-    if reading.spellings.is_begun(typed) { reading.spellings.begins_as(typed) }
+    if reading.is_begun(typed) { reading.begins_as(typed) }
   } by {
-    spelling.spellings_begin_the_reading(reading.spellings, typed)
+    spellings_begin_the_reading(reading, typed)
   }
 }
 
@@ -341,14 +341,9 @@ proof fn step_can_move(
   }
 
   prove every reading in lattice.readings_from(step.start.character) {
-    every count: Size {
-      reading.spellings.is_spelled(count, moved.typed(other))
-        == reading.spellings.is_spelled(count, typed)
-    }
+    reading.takes_alike(moved.typed(other), typed)
   } by {
-    if other[symbol..end] != typed {
-      only_the_key_is_spelled(reading.spellings, count, other[symbol..end], typed)
-    }
+    if other[symbol..end] != typed { only_the_key_counts(reading, other[symbol..end], typed) }
   }
 
   // So the step is allowed there too, and adds the same to the score.
@@ -358,14 +353,6 @@ proof fn step_can_move(
 
 spec fn are_one_key(a: [Character], b: [Character]) -> Bool {
   a.size == 1 and b.size == 1 and a[0].key == b[0].key and a[0].role == b[0].role
-}
-
-proof fn only_the_key_is_spelled(written: Written, count: Size, a: [Character], b: [Character]) {
-  decreases count
-  require are_one_key(a, b)
-  claim written.is_spelled(count, a) == written.is_spelled(count, b)
-
-  if count > 0 { only_the_key_is_spelled(written, count - 1, a, b) }
 }
 
 proof fn separators_are_free(

@@ -2,9 +2,9 @@
 // a step at every character. But a text has a use for few of them, and is ranked without the rest.
 import ./characters { Character, Key }
 import ./lattice { Lattice }
+import ./reading { only_the_key_counts, spellings_begin_the_reading }
 import ./routes { Walk }
 import ./scores { Total, starting_total, total_of }
-import ./spelling { Written }
 import ./steps { Position, Step, ends_at, is_match, is_route, is_step }
 
 part lead_proofs
@@ -68,8 +68,8 @@ fn Lead.use_of(self, lattice: Lattice, at: Size, key: Key) -> Use {
 
   var is_used = lattice.characters[at].key == key
   for reading in lattice.readings_at(at) {
-    done = reading.spellings.after(0, key) else continue
-    if @keys.any(next => reading.spellings.after(done, next) is not none) { return :in_a_row }
+    if not reading.begins_with(key) { continue }
+    if @keys.any(next => reading.begins_with_both(key, next)) { return :in_a_row }
     is_used = true
   }
 

@@ -126,3 +126,16 @@ proof fn first_keys_are_reached(written: Written, count: Size, symbols: [Charact
     )
   }
 }
+
+pub proof fn only_the_key_is_spelled(
+  written: Written,
+  count: Size,
+  a: [Character],
+  b: [Character],
+) {
+  decreases count
+  require a.size == 1 and b.size == 1 and a[0].key == b[0].key
+  claim written.is_spelled(count, a) == written.is_spelled(count, b)
+
+  if count > 0 { only_the_key_is_spelled(written, count - 1, a, b) }
+}

@@ -1,8 +1,9 @@
 // The rules of matching: the steps by which a query can move through a text.
-import ./characters { Character }
+import ./characters { Character, is_latin_letter }
+import ./graphs { Graph }
 import ./lattice { Lattice }
 import ./reading { Rarity, Reading }
-import ./spelling
+import ./spelling { Written }
 
 pub type Kind =
   | itself     // the character was entered as it is
@@ -79,14 +80,9 @@ pub spec fn is_match(lattice: Lattice, query: [Character], start: Int, steps: [S
 
 spec fn types_reading(query: [Character], step: Step, reading: Reading) -> Bool {
   typed = step.typed(query)
-  kind: Kind = if reading.spellings.is_spelled(reading.spellings.keys.size, typed) {
-    :full
-  } else {
-    :shortened
-  }
-
+  kind: Kind = if reading.is_spelled(typed) { :full } else { :shortened }
   typed.size > 0
-    and reading.spellings.is_begun(typed)
+    and reading.is_begun(typed)
     and step.kind == kind
     and step.end.character == step.start.character + reading.length
     and step.rarity == reading.rarity
@@ -115,15 +111,24 @@ pub fn steps_from(lattice: Lattice, query: [Character], at: Position) -> List<St
           or (step.start == at and any j in 0..i { types_reading(query, step, readings[j]) }))
     }
 
-    add_reading_steps(edit steps, query, at, reading)
+    match reading.spellings {
+      :written(written) => add_written_steps(edit steps, query, at, reading, written)
+      :romaji(graph) => add_romaji_steps(edit steps, query, at, reading, graph)
+    }
   }
 
   steps
 }
 
 // Adds a step for each beginning of the reading that the query has next.
-fn add_reading_steps(edit steps: List<Step>, query: [Character], at: Position, reading: Reading) {
-  proved require at.symbol <= query.size
+fn add_written_steps(
+  edit steps: List<Step>,
+  query: [Character],
+  at: Position,
+  reading: Reading,
+  written: Written,
+) {
+  proved require at.symbol <= query.size and reading.spellings == :written(written)
   claim every step: Step {
     steps.has(step)
       == ((old steps).has(step) or (step.start == at and types_reading(query, step, reading)))
@@ -132,26 +137,52 @@ fn add_reading_steps(edit steps: List<Step>, query: [Character], at: Position, r
   var done: Size = 0
   for end in at.symbol..query.size {
     // One position in the reading stands for every way to leave keys off so far.
-    invariant reading.spellings.is_spelled_up_to(done, query[at.symbol..end])
+    invariant written.is_spelled_up_to(done, query[at.symbol..end])
     invariant every step: Step {
       steps.has(step)
         == ((old steps).has(step)
           or (step.start == at and step.end.symbol <= end and types_reading(query, step, reading)))
     }
 
-    next = reading.spellings.after(done, query[end].key)
+    next = written.after(done, query[end].key)
     spec typed = query[at.symbol..end + 1]
-    proof spelling.spelling_goes_on(
-      reading.spellings, done, typed, next, reading.spellings.keys.size,
-    )
+    proof spelling.spelling_goes_on(written, done, typed, next, written.keys.size)
     prove every stop in end + 1..query.size + 1 {
-      if reading.spellings.is_begun(query[at.symbol..stop]) { reading.spellings.is_begun(typed) }
+      if written.is_begun(query[at.symbol..stop]) { written.is_begun(typed) }
     }
 
-    prove reading.spellings.is_begun(typed) == (next is not none)
+    prove written.is_begun(typed) == (next is not none)
 
     done = next else return
-    kind: Kind = if reading.spellings.is_finished(done) { :full } else { :shortened }
+    kind: Kind = if written.is_finished(done) { :full } else { :shortened }
+    steps.push(at.step(kind, reading.length, end + 1 - at.symbol, reading.rarity))
+  }
+}
+
+fn add_romaji_steps(
+  edit steps: List<Step>,
+  query: [Character],
+  at: Position,
+  reading: Reading,
+  graph: Graph,
+) {
+  proved require at.symbol < query.size and reading.spellings == :romaji(graph)
+  claim every step: Step {
+    steps.has(step)
+      == ((old steps).has(step) or (step.start == at and types_reading(query, step, reading)))
+  }
+
+  // Most readings end here, before anything is allocated.
+  if not graph.has_edge(0, query[at.symbol].key) { return }
+
+  var states: List<Size> = [0], has_letter = false
+  for end in at.symbol..query.size {
+    states = graph.after(states, query[end].key)
+    if states.is_empty() { return }
+    has_letter = has_letter or is_latin_letter(query[end].key)
+    if not has_letter { continue }
+
+    kind: Kind = if states.any(state => graph.states[state].is_end) { :full } else { :shortened }
     steps.push(at.step(kind, reading.length, end + 1 - at.symbol, reading.rarity))
   }
 }

@@ -16,8 +16,8 @@ LineError is Shown {
   }
 }
 
-pub fn parse(text: Str) -> Table fails LineError {
-  var table = Table.new()
+pub fn parse(text: Str, romaji: Bool = false) -> Table fails LineError {
+  var table = Table.new(romaji)
   for index, line in text.lines() {
     add_line(edit table, line) catch problem { fail LineError { line: index + 1, problem } }
   }

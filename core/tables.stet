@@ -1,8 +1,10 @@
 // The user's table of readings, and the search for its words in a text.
 import unicode
 import ./characters { Character, Key, is_joiner }
+import ./kana
 import ./lattice { Lattice, Placed }
 import ./reading { Reading }
+import ./romaji
 import ./spelling { Written }
 
 part table_proofs
@@ -33,13 +35,15 @@ pub type Table {
   children: Children,
   // For each node, the readings of the word that ends there, placed from the start of that word.
   readings: List<List<Placed>>,
+  has_romaji: Bool,
 }
   claim is_tree(@children, @readings.size)
 
-pub fn Table.new() -> Table {
+// With `romaji`, the kana of its readings can be typed in Latin letters too.
+pub fn Table.new(romaji: Bool = false) -> Table {
   claim every word: List<Key> { result.readings_of(word).is_empty() }
 
-  Table { children: Map(), readings: [[]] }
+  Table { children: Map(), readings: [[]], has_romaji: romaji }
 }
 
 // Adds one reading of a character or a word. Spaces divide the reading into syllables.
@@ -58,7 +62,12 @@ pub fn Table.add(edit self, word: Str, reading: Str, commonness: Commonness = 10
   claim if parse_entry(word, reading, commonness) returns entry {
     succeeds and every other: List<Key> {
       @readings_of(other)
-        == (old self).readings_of(other) + if other == entry.word { entry.readings } else { [] }
+        == (old self).readings_of(other)
+          + if other == entry.word {
+            entry.readings + romaji_for(entry.readings, @has_romaji)
+          } else {
+            []
+          }
     }
   }
 
@@ -68,7 +77,21 @@ pub fn Table.add(edit self, word: Str, reading: Str, commonness: Commonness = 10
     words_have_their_own_nodes(@children, @readings.size, other, entry.word)
   }
 
+  extra = romaji_for(entry.readings, @has_romaji)
   @readings[node].append(entry.readings)
+  @readings[node].append(extra)
+}
+
+// Romaji adds a reading beside each one that has kana, so it can't take a match away.
+fn romaji_for(readings: [Placed], is_on: Bool) -> List<Placed> {
+  if is_on { readings.filter_map(in_romaji) } else { [] }
+}
+
+fn in_romaji(placed: Placed) -> Placed? {
+  :written(written) = placed.reading.spellings else return none
+  if not written.keys.any(kana.is_kana) { return none }
+  reading = Reading { ..placed.reading.value, spellings: :romaji(romaji.of_reading(written)) }
+  Placed { ..placed, reading: Frozen.of(reading) }
 }
 
 // Returns the node at which the word ends.
@@ -167,7 +190,7 @@ fn parse_entry(word: Str, written: Str, commonness: Commonness) -> Entry fails E
   for i, part in parts {
     for keys in spellings(syllables[i]) {
       reading = Reading {
-        spellings: Written { keys, optional: optional_keys(keys) },
+        spellings: :written(Written { keys, optional: optional_keys(keys) }),
         length: part.size,
         rarity: 100 - commonness,
       }

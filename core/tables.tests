@@ -5,9 +5,10 @@ fn found(table: Table, text: Str) -> List<Text> {
   var all = List<Text>()
   for start in 0..lattice.characters.size {
     for reading in lattice.readings_at(start) {
-      keys = reading.spellings.keys.map(key => {
+      :written(written) = reading.spellings else panic("romaji is off")
+      keys = written.keys.map(key => {
         shown = if key is :single(c) { "{c}" } else { "?" }
-        if reading.spellings.optional.has(key) { "({shown})" } else { shown }
+        if written.optional.has(key) { "({shown})" } else { shown }
       })
 
       all.push("{start}..{start + reading.length} {keys.join("")} {reading.rarity}")
