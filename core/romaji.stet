@@ -17,6 +17,13 @@ pub fn of_reading(written: Written) -> Graph {
   Graph { states: builder.states }
 }
 
+// A title's own syllables are typed in romaji only.
+pub fn of_title(keys: [Key]) -> Graph {
+  var builder = Builder.new(keys)
+  for at in reverse 0..keys.size { builder.add_romaji(at) }
+  Graph { states: builder.states }
+}
+
 // It works back from the last key, since a key's edges depend on those that follow.
 type Builder { keys: [Key], states: List<State> }
 

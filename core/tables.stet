@@ -6,6 +6,7 @@ import ./lattice { Lattice, Placed }
 import ./reading { Reading }
 import ./romaji
 import ./spelling { Written }
+import ./title_kana
 
 part table_proofs
 
@@ -39,11 +40,19 @@ pub type Table {
 }
   claim is_tree(@children, @readings.size)
 
-// With `romaji`, the kana of its readings can be typed in Latin letters too.
+// With `romaji`, kana can be typed in Latin letters too, both in its readings and in titles.
 pub fn Table.new(romaji: Bool = false) -> Table {
-  claim every word: List<Key> { result.readings_of(word).is_empty() }
+  claim if not romaji {
+    every word: List<Key> { result.readings_of(word).is_empty() }
+  }
 
-  Table { children: Map(), readings: [[]], has_romaji: romaji }
+  var table = Table { children: Map(), readings: [[]], has_romaji: romaji }
+  if not romaji { return table }
+  for syllable in title_kana.syllables() {
+    table.add_readings(syllable.word, [Placed { start: 0, reading: Frozen.of(syllable.reading()) }])
+  }
+
+  table
 }
 
 // Adds one reading of a character or a word. Spaces divide the reading into syllables.
@@ -72,14 +81,22 @@ pub fn Table.add(edit self, word: Str, reading: Str, commonness: Commonness = 10
   }
 
   entry = parse_entry(word, reading, commonness)
-  node = @add_word(entry.word)
-  prove every other: List<Key> { other == entry.word or node_of(@children, other) != node } by {
-    words_have_their_own_nodes(@children, @readings.size, other, entry.word)
+  extra = romaji_for(entry.readings, @has_romaji)
+  @add_readings(entry.word, entry.readings + extra)
+}
+
+fn Table.add_readings(edit self, word: [Key], take readings: List<Placed>) {
+  claim every other: List<Key> {
+    @readings_of(other)
+      == (old self).readings_of(other) + if other == word { old readings } else { [] }
   }
 
-  extra = romaji_for(entry.readings, @has_romaji)
-  @readings[node].append(entry.readings)
-  @readings[node].append(extra)
+  node = @add_word(word)
+  prove every other: List<Key> { other == word or node_of(@children, other) != node } by {
+    words_have_their_own_nodes(@children, @readings.size, other, word)
+  }
+
+  @readings[node].append(readings)
 }
 
 // Romaji adds a reading beside each one that has kana, so it can't take a match away.

@@ -36,3 +36,65 @@ test "a long vowel can't be left off across syllables, or after a kana that's ty
   expect item("子牛だ", "子牛 こ うし").find("koshi") is none
   expect item("東京", "東京 とうきょう").find(each("とkyo", "ときょ")) is none
 }
+
+test "a title's kana need no entries" {
+  text = item("とうきょう")
+  for query in ["tokyo", "tk", "toukyou", "toうkyoう"] {
+    expect shown(text, query) == "[とうきょう]"
+  }
+
+  expect shown(text, "と") == "[と]うきょう"
+  expect text.find("ときょ") is none and text.find("とkyo") is none
+  expect shown(item("おおさか"), "osaka") == "[おおさか]"
+}
+
+test "a title's ー is left off, or typed as the vowel or a hyphen" {
+  (query, complete, joiners) = each(("ramen", 5, 0), ("raamen", 6, 0), ("ra-men", 5, 1))
+  text = item(each("ラーメン", "ﾗｰﾒﾝ"))
+  expect shown(text, query) == "[{text.text}]"
+  expect score(text, query) == Score { complete, joiners, rarity: 0, unmatched: 0, leading: 0 }
+}
+
+test "a title's pair is typed as one, or a kana at a time" {
+  (title, query, complete) = each(
+    ("しゃしん", "shashin", 7),
+    ("しゃしん", "syasinn", 7),
+    ("しゃしん", "sixyasin", 8),
+    ("ファンタジー", "fantaji", 7),
+    ("ファンタジー", "fuxantazi-", 9),
+    ("ウィンドウ", "windo", 5),
+  )
+
+  text = item(title)
+  expect shown(text, query) == "[{title}]" and score(text, query).complete == complete
+}
+
+test "a pair keeps its y, except after sh, ch or j" {
+  expect item("しゃしん").find("sasin") is none
+}
+
+test "nn and n' tell ん from the start of the next kana" {
+  lines = "禁煙 きん えん\n記念 き ねん"
+  (smoking, memorial) = (item("禁煙", lines), item("記念", lines))
+  expect score(smoking, "kinen") == score(memorial, "kinen")
+  for query in ["kin'en", "kinnen"] {
+    expect shown(smoking, query) == "[禁煙]" and memorial.find(query) is none
+  }
+}
+
+test "a title's は alone is also wa, and its へ alone e, though less commonly" {
+  text = item("君の名は。", "君 きみ\n名 な 80%")
+  for (query, rarity) in [("kiminonaha", 20), ("kiminonawa", 70)] {
+    expect shown(text, query) == "[君の名は]。"
+    expect score(text, query) == Score { complete: 10, rarity, unmatched: 1, leading: 0 }
+  }
+
+  expect score(item("へ"), "e").rarity == 50
+  expect item("ハー").find("waa") is none
+  expect item("歯", "歯 は").find("wa") is none
+}
+
+test "an entry for a kana adds to its spellings" {
+  text = item("ら", "ら la 40%")
+  expect score(text, "la").rarity == 60 and score(text, "ra").rarity == 0
+}
