@@ -1,19 +1,27 @@
 // The spellings of a syllable as paths through a graph, since there may be too many to list.
 import ./characters { Character, Key }
+import ./consonants { Consonants }
 
 // Every path starts at state 0, and can go on to a state that ends a spelling.
 pub data Graph { states: List<State> } where states.size > 0
 
 pub data State { edges: List<Edge> = [], is_end: Bool = false }
 
-pub data Edge { key: Key, to: Size }
+// An edge that `needs` a consonant is only there where the title's next character can begin with
+// it. So one graph serves wherever its syllable is, and each use is given those consonants as
+// `next`.
+pub data Edge { key: Key, to: Size, needs: Char? = none }
+
+pub fn is_met(needs: Char?, next: Consonants) -> Bool {
+  if needs is some(letter) { next.has(letter) } else { true }
+}
 
 // Returns the states that typing `key` leads to from any of these, each of them once.
-pub fn Graph.after(self, states: [Size], key: Key) -> List<Size> {
+pub fn Graph.after(self, states: [Size], key: Key, next: Consonants) -> List<Size> {
   var reached = List<Size>()
   for from in states {
     for edge in @states[from].edges {
-      if edge.key == key { reached.push(edge.to) }
+      if edge.key == key and is_met(edge.needs, next) { reached.push(edge.to) }
     }
   }
 
@@ -27,27 +35,29 @@ pub fn Graph.has_edge(self, from: Size, key: Key) -> Bool {
 }
 
 // The symbols are the keys along a path that leads to the state.
-pub spec fn Graph.reaches(self, symbols: [Character], state: Int) -> Bool {
+pub spec fn Graph.reaches(self, symbols: [Character], next: Consonants, state: Int) -> Bool {
   last = symbols.last() else return state == 0
   any from in 0..@states.size {
-    @reaches(symbols[..symbols.size - 1], from) and @leads(from, last.key, state)
+    @reaches(symbols[..symbols.size - 1], next, from) and @leads(from, last.key, next, state)
   }
 }
 
-spec fn Graph.leads(self, from: Int, key: Key, to: Int) -> Bool {
-  any edge in @edges_from(from) { edge.key == key and edge.to == to }
+spec fn Graph.leads(self, from: Int, key: Key, next: Consonants, to: Int) -> Bool {
+  any edge in @edges_from(from) {
+    edge.key == key and is_met(edge.needs, next) and edge.to == to
+  }
 }
 
 spec fn Graph.edges_from(self, state: Int) -> [Edge] {
   if 0 <= state < @states.size { @states[state].edges } else { [] }
 }
 
-pub spec fn Graph.is_begun(self, symbols: [Character]) -> Bool {
-  any state in 0..@states.size { @reaches(symbols, state) }
+pub spec fn Graph.is_begun(self, symbols: [Character], next: Consonants) -> Bool {
+  any state in 0..@states.size { @reaches(symbols, next, state) }
 }
 
-pub spec fn Graph.is_spelled(self, symbols: [Character]) -> Bool {
-  any state in 0..@states.size { @reaches(symbols, state) and @states[state].is_end }
+pub spec fn Graph.is_spelled(self, symbols: [Character], next: Consonants) -> Bool {
+  any state in 0..@states.size { @reaches(symbols, next, state) and @states[state].is_end }
 }
 
 pub spec fn Graph.has_key(self, key: Key) -> Bool {

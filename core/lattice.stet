@@ -1,6 +1,7 @@
 // A text with all the readings that can start at each of its characters. Every way to read the text
 // is a path through these, so the combinations never have to be listed.
 import ./characters { Character }
+import ./consonants { Consonants }
 import ./reading { Reading }
 
 // Readings are shared with the table, since a large collection has the same ones many times over.
@@ -11,6 +12,8 @@ pub type Lattice {
   // The readings that start at character i are readings[bounds[i]..bounds[i + 1]].
   readings: List<Frozen<Reading>>,
   bounds: List<Size>,
+  // What the readings at each character can begin with. Only romaji asks, so it's empty without.
+  consonants: List<Consonants> = [],
 }
 
 pub fn Lattice.new(take characters: List<Character>, take placed: List<Placed>) -> Lattice {
@@ -25,6 +28,27 @@ pub fn Lattice.new(take characters: List<Character>, take placed: List<Placed>) 
   bounds: List<Size> =
     List.filled_by(characters.size + 1, i => placed.partition_point(each => each.start < i))
   Lattice { characters, readings: placed.map(each => each.reading), bounds }
+}
+
+// Works out what follows each syllable, which is how its last ん or っ may be typed. That goes back
+// from the end of the text, since what follows may be another っ.
+pub fn Lattice.look_ahead(edit self) {
+  claim @characters == old @characters
+  claim every at: Size { @readings_from(at) == (old self).readings_from(at) }
+
+  var found = List.filled(@characters.size + 1, Consonants.new())
+  for at in reverse 0..@characters.size {
+    for reading in @readings_at(at) {
+      next = found[at + reading.length]
+      reading.add_first_consonants(edit found[at], next)
+    }
+  }
+
+  @consonants = found
+}
+
+pub fn Lattice.consonants_after(self, start: Size, reading: Reading) -> Consonants {
+  @consonants.get(start + reading.length) else Consonants.new()
 }
 
 pub fn Lattice.readings_at(self, start: Size) -> [Frozen<Reading>] {

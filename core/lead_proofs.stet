@@ -307,9 +307,15 @@ proof fn step_has_a_stand_in(
 
   spec typed = step.typed(query)
   prove every reading in lattice.readings_from(step.start.character) {
-    if reading.is_begun(typed) { reading.begins_as(typed) }
+    if reading.is_begun(typed, lattice.consonants_after(step.start.character, reading)) {
+      reading.begins_as(typed)
+    }
   } by {
-    spellings_begin_the_reading(reading, typed)
+    spellings_begin_the_reading(
+      reading,
+      typed,
+      lattice.consonants_after(step.start.character, reading),
+    )
   }
 }
 
@@ -341,9 +347,20 @@ proof fn step_can_move(
   }
 
   prove every reading in lattice.readings_from(step.start.character) {
-    reading.takes_alike(moved.typed(other), typed)
+    reading.takes_alike(
+      moved.typed(other),
+      typed,
+      lattice.consonants_after(step.start.character, reading),
+    )
   } by {
-    if other[symbol..end] != typed { only_the_key_counts(reading, other[symbol..end], typed) }
+    if other[symbol..end] != typed {
+      only_the_key_counts(
+        reading,
+        other[symbol..end],
+        typed,
+        lattice.consonants_after(step.start.character, reading),
+      )
+    }
   }
 
   // So the step is allowed there too, and adds the same to the score.

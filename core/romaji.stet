@@ -1,6 +1,7 @@
 // Builds the graph of a syllable's spellings in romaji. State i is where its first i keys lie
 // behind, and any further states are partway through a kana.
 import ./characters { Key }
+import ./consonants { is_consonant }
 import ./graphs { Edge, Graph, State }
 import ./kana
 import ./spelling { Written }
@@ -51,6 +52,44 @@ fn Builder.add_romaji(edit self, at: Size) {
       @states[at].edges.append(edges)
     }
   }
+
+  if @keys[at] is :single('ん' | 'っ') { @add_borrowed(at) }
+}
+
+// Adds the spellings that ん or っ gets from what follows.
+fn Builder.add_borrowed(edit self, at: Size) {
+  var following = openings(@states, at + 1)
+  if @states[at + 1].is_end {
+    for letter in consonants.all.chars { following.push(Opening { letter, needs: letter }) }
+  }
+
+  is_n = @keys[at] == :single('ん')
+  for opening in following {
+    if is_n and opening.letter is not 'b' | 'm' | 'p' { continue }
+    key = Key.single(if is_n { 'm' } else { opening.letter })
+    @states[at].edges.push_unique(Edge { key, to: at + 1, needs: opening.needs })
+  }
+}
+
+// A consonant that can be typed first. `needs` is as for an edge.
+pub data Opening { letter: Char, needs: Char? }
+
+// Returns the consonants that the paths from a state begin with. One that begins with ch counts as
+// t too.
+pub fn openings(states: [State], from: Size) -> List<Opening> {
+  var found = List<Opening>()
+  for first in states[from].edges {
+    :single(letter) = first.key else continue
+    if is_consonant(letter) { found.push(Opening { letter, needs: first.needs }) }
+    if letter != 'c' { continue }
+
+    // If the c needs anything, it's a っ, which begins with t anyway.
+    for second in states[first.to].edges {
+      if second.key == :single('h') { found.push(Opening { letter: 't', needs: second.needs }) }
+    }
+  }
+
+  found
 }
 
 // Returns the edges for a spelling's last letter, which may also stand for a long vowel at `end`.

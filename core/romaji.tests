@@ -1,6 +1,8 @@
+// Nothing follows these syllables.
 fn paths_from(graph: Graph, state: Size) -> List<Text> {
   var paths: List<Text> = if graph.states[state].is_end { [""] } else { [] }
   for step in graph.states[state].edges {
+    if step.needs is not none { continue }
     :single(key) = step.key else panic("these syllables have no clusters")
     paths += paths_from(graph, step.to).map(rest => "{key}{rest}")
   }

@@ -45,7 +45,9 @@ pub spec fn is_step(lattice: Lattice, query: [Character], step: Step) -> Bool {
     return is_same and length == 1 and typed == 1 and step.rarity == 0
   }
 
-  any reading in lattice.readings_from(at.character) { types_reading(query, step, reading) }
+  any reading in lattice.readings_from(at.character) {
+    types_reading(lattice, query, step, reading)
+  }
 }
 
 // Each step is allowed, and begins where the last one ended. `start` is a character of the text.
@@ -78,11 +80,12 @@ pub spec fn is_match(lattice: Lattice, query: [Character], start: Int, steps: [S
   is_route(lattice, query, start, steps) and (steps.last()?.end.symbol else 0) == query.size
 }
 
-spec fn types_reading(query: [Character], step: Step, reading: Reading) -> Bool {
+spec fn types_reading(lattice: Lattice, query: [Character], step: Step, reading: Reading) -> Bool {
   typed = step.typed(query)
-  kind: Kind = if reading.is_spelled(typed) { :full } else { :shortened }
+  next = lattice.consonants_after(step.start.character, reading)
+  kind: Kind = if reading.is_spelled(typed, next) { :full } else { :shortened }
   typed.size > 0
-    and reading.is_begun(typed)
+    and reading.is_begun(typed, next)
     and step.kind == kind
     and step.end.character == step.start.character + reading.length
     and step.rarity == reading.rarity
@@ -108,12 +111,13 @@ pub fn steps_from(lattice: Lattice, query: [Character], at: Position) -> List<St
     invariant every step: Step {
       steps.has(step)
         == (plain.has(step)
-          or (step.start == at and any j in 0..i { types_reading(query, step, readings[j]) }))
+          or (step.start == at
+            and any j in 0..i { types_reading(lattice, query, step, readings[j]) }))
     }
 
     match reading.spellings {
-      :written(written) => add_written_steps(edit steps, query, at, reading, written)
-      :romaji(graph) => add_romaji_steps(edit steps, query, at, reading, graph)
+      :written(written) => add_written_steps(edit steps, lattice, query, at, reading, written)
+      :romaji(graph) => add_romaji_steps(edit steps, lattice, query, at, reading, graph)
     }
   }
 
@@ -123,6 +127,7 @@ pub fn steps_from(lattice: Lattice, query: [Character], at: Position) -> List<St
 // Adds a step for each beginning of the reading that the query has next.
 fn add_written_steps(
   edit steps: List<Step>,
+  lattice: Lattice,
   query: [Character],
   at: Position,
   reading: Reading,
@@ -131,7 +136,8 @@ fn add_written_steps(
   proved require at.symbol <= query.size and reading.spellings == :written(written)
   claim every step: Step {
     steps.has(step)
-      == ((old steps).has(step) or (step.start == at and types_reading(query, step, reading)))
+      == ((old steps).has(step)
+        or (step.start == at and types_reading(lattice, query, step, reading)))
   }
 
   var done: Size = 0
@@ -141,7 +147,9 @@ fn add_written_steps(
     invariant every step: Step {
       steps.has(step)
         == ((old steps).has(step)
-          or (step.start == at and step.end.symbol <= end and types_reading(query, step, reading)))
+          or (step.start == at
+            and step.end.symbol <= end
+            and types_reading(lattice, query, step, reading)))
     }
 
     next = written.after(done, query[end].key)
@@ -161,6 +169,7 @@ fn add_written_steps(
 
 fn add_romaji_steps(
   edit steps: List<Step>,
+  lattice: Lattice,
   query: [Character],
   at: Position,
   reading: Reading,
@@ -169,15 +178,17 @@ fn add_romaji_steps(
   proved require at.symbol < query.size and reading.spellings == :romaji(graph)
   claim every step: Step {
     steps.has(step)
-      == ((old steps).has(step) or (step.start == at and types_reading(query, step, reading)))
+      == ((old steps).has(step)
+        or (step.start == at and types_reading(lattice, query, step, reading)))
   }
 
   // Most readings end here, before anything is allocated.
   if not graph.has_edge(0, query[at.symbol].key) { return }
 
+  next = lattice.consonants_after(at.character, reading)
   var states: List<Size> = [0], has_letter = false
   for end in at.symbol..query.size {
-    states = graph.after(states, query[end].key)
+    states = graph.after(states, query[end].key, next)
     if states.is_empty() { return }
     has_letter = has_letter or is_latin_letter(query[end].key)
     if not has_letter { continue }

@@ -162,7 +162,9 @@ pub fn lattice_of(table: Table, text: Str) -> Lattice {
     table.place_words(edit placed, split, start)
   }
 
-  Lattice.new(split, placed)
+  var found = Lattice.new(split, placed)
+  if table.has_romaji { found.look_ahead() }
+  found
 }
 
 // Adds the readings of every word that the text has at `start`.

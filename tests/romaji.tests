@@ -98,3 +98,70 @@ test "an entry for a kana adds to its spellings" {
   text = item("ら", "ら la 40%")
   expect score(text, "la").rarity == 60 and score(text, "ra").rarity == 0
 }
+
+test "っ at the end of a reading's syllable doubles the next one's consonant" {
+  text = item("学校", "学校 がっ こう")
+  for (query, complete) in [("gakkou", 6), ("gakko", 5), ("gakou", 3)] {
+    expect shown(text, query) == "[学校]" and score(text, query).complete == complete
+  }
+
+  expect text.find("gaskou") is none
+}
+
+test "a title's っ doubles the consonant of a reading in kana or in Latin letters" {
+  text = item("引っ越し", "引 ひ\n越 {each("こ", "ko", "-ko", "-こ")}")
+  expect shown(text, "hikkoshi") == "[引っ越し]"
+  expect text.find("hipkoshi") is none
+}
+
+test "っ is c or t before ch" {
+  text = item("マッチ")
+  for (query, complete) in [("matchi", 6), ("macchi", 6), ("machi", 3)] {
+    expect shown(text, query) == "[マッチ]" and score(text, query).complete == complete
+  }
+}
+
+test "っ is t before a ch in Latin letters, and not before any other c" {
+  (rest, is_found) = each(("cha", true), ("c-ha", true), ("cは", true), ("ca", false))
+  expect (item("抹茶", "抹茶 まっ{rest}").find("matc") is not none) == is_found
+
+  // Otherwise it's only the start of matsu.
+  expect (score(item("抹茶", "抹茶 まっ {rest}"), "mat").complete == 3) == is_found
+}
+
+test "ん is m before b, m or p" {
+  lines = "新聞 しん ぶん\n新宿 しん じゅく"
+  expect shown(item("新聞", lines), "shimbun") == "[新聞]"
+  expect item("新宿", lines).find("shimjuku") is none
+  expect item("新聞", lines).find("shimbum") is none
+}
+
+test "within a syllable, what follows is just the rest of it" {
+  text = item("甲ば", "甲 さんぽ\n甲 きっと\n甲 しんー\n甲 てん-")
+  for query in ["sampoba", "kittoba", "temba", "tem-ba"] { expect shown(text, query) == "[甲ば]" }
+  for query in ["kibtoba", "shimーba"] { expect text.find(query) is none }
+}
+
+test "every reading of the next character counts, whichever is typed" {
+  text = item("ん日", "日 び\n日 にち")
+  expect score(text, "mnichi").complete == 6 and score(text, "m日").complete == 2
+}
+
+test "what follows may itself depend on what follows" {
+  text = item("ん甲っぱ", "甲 っっ")
+  expect score(text, "mppppa").complete == 6
+  expect text.find("nkkkpa") is none
+}
+
+test "what follows is a reading of the very next character" {
+  expect item("シン・ブン").find("shimbun") is none
+  expect item("サンba").find("samba") is none
+}
+
+test "a syllable of 200 kana is one full piece" {
+  text = item("歌", "歌 " + "しゃっちょうふじんー".repeat(20))
+  for spelling in ["shatchofujinー", "syattyouhuzinnー"] {
+    found = text.find(spelling.repeat(20)) else panic("no match")
+    expect text.marked(found) == "[歌]" and found.pieces.map(piece => piece.kind) == [:full]
+  }
+}
