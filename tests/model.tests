@@ -2,6 +2,8 @@
 // so that readings, words and characters are forever being mistaken for each other.
 import random { Rng }
 import readings { Item, Kind, Match, Score, Table }
+import unicode
+import ./romaji_model { Setting }
 
 // Each of these is one character, though some have two code points. A world's readings are made of
 // one pair of sounds.
@@ -31,6 +33,12 @@ table other_forms(plain: Str) -> List<Text> {
   "ぁ" => ["ァ", "ｧ"]
   "ゔ" => ["ヴ", "ｳﾞ", "う\u{3099}"]
   "ゖ" => ["ヶ"]
+  "う" => ["ウ", "ｳ"]
+  "は" => ["ハ", "ﾊ"]
+  "ぽ" => ["ポ", "ﾎﾟ", "ほ\u{309a}"]
+  "ょ" => ["ョ", "ｮ"]
+  "っ" => ["ッ", "ｯ"]
+  "ん" => ["ン", "ﾝ"]
   "甲" => ["甲\u{e0100}"]
   "3"  => ["３"]
   " "  => ["\u{3000}"]
@@ -43,7 +51,9 @@ table other_forms(plain: Str) -> List<Text> {
 
 data Part { characters: List<Text>, syllable: List<Text> }
 data Entry { parts: List<Part>, commonness: readings.Commonness }
-data World { entries: List<Entry>, text: List<Text> }
+
+// With romaji on, `romaji` has the further ways to type each character.
+data World { entries: List<Entry>, text: List<Text>, romaji: List<List<Way>>? = none }
 
 // One way to type the `length` characters at some place in the text.
 data Way { kind: Kind, symbols: List<Text>, length: Int, rarity: Int }
@@ -123,9 +133,8 @@ fn random_world(edit rng: Rng, sounds: [Text]) -> World {
   world
 }
 
-// `text` is the world's text, as it's written.
-fn World.item(self, edit rng: Rng, text: [Text]) -> Item {
-  var table = Table.new()
+// `text` is the world's text, as it's written. `table` has no entries yet.
+fn World.item(self, edit rng: Rng, text: [Text], take table: Table = Table.new()) -> Item {
   for entry in @entries {
     word = entry.parts.map(part => written(edit rng, part.characters).join("")).join("|")
     reading = entry.parts.map(part => written(edit rng, part.syllable).join("")).join(" ")
@@ -135,11 +144,15 @@ fn World.item(self, edit rng: Rng, text: [Text]) -> Item {
   Item.new(table, text.join(""))
 }
 
+fn optional_marks(syllable: [Text]) -> List<Text> {
+  has_number = syllable[0] == "3" or syllable.join("").contains("33")
+  separators + tones.filter(tone => not (has_number and tone == "3"))
+}
+
 // Each of a syllable's tones, apostrophes and hyphens is either typed or left off. Its u: is typed
 // as ü is, or else as it's written.
 fn spellings(syllable: [Text]) -> List<List<Text>> {
-  has_number = syllable[0] == "3" or syllable.join("").contains("33")
-  marks = separators + tones.filter(tone => not (has_number and tone == "3"))
+  marks = optional_marks(syllable)
   var all = List<List<Text>>()
   for (umlaut, has_colon) in [("u", false), ("v", false), ("u", true), ("v", true)] {
     var ways: List<List<Text>> = [[]]
@@ -160,28 +173,75 @@ fn spellings(syllable: [Text]) -> List<List<Text>> {
   all
 }
 
-fn World.ways(self, at: Int) -> List<Way> {
-  if at == @text.size { return [] }
-  var ways: List<Way> = [Way { kind: :itself, symbols: [@text[at]], length: 1, rarity: 0 }]
+// Returns each part of an entry that starts at `at`, with its rarity.
+fn World.parts_at(self, at: Int) -> List<(Part, Int)> {
+  var parts = List<(Part, Int)>()
   for entry in @entries {
     word = entry.parts.flat_map(part => part.characters)
     for i, part in entry.parts {
       word_start = at - entry.parts[..i].sum(earlier => earlier.characters.size)
       if word_start < 0 or @text[word_start..].first_items(word.size) != word { continue }
-      for spelling in spellings(part.syllable) {
-        for size in 1..=spelling.size {
-          ways.push(Way {
-            kind: if size == spelling.size { :full } else { :shortened },
-            symbols: spelling[..size],
-            length: part.characters.size,
-            rarity: 100 - entry.commonness,
-          })
-        }
-      }
+      parts.push((part, 100 - entry.commonness))
     }
   }
 
-  ways
+  parts
+}
+
+fn full_or_shortened(spelling: [Text], length: Int, rarity: Int) -> List<Way> {
+  List.filled_by(spelling.size, last => Way {
+    kind: if last + 1 == spelling.size { :full } else { :shortened },
+    symbols: spelling[..last + 1],
+    length,
+    rarity,
+  })
+}
+
+fn World.ways(self, at: Int) -> List<Way> {
+  if at == @text.size { return [] }
+  var ways: List<Way> = [Way { kind: :itself, symbols: [@text[at]], length: 1, rarity: 0 }]
+  for (part, rarity) in @parts_at(at) {
+    for spelling in spellings(part.syllable) {
+      ways += full_or_shortened(spelling, part.characters.size, rarity)
+    }
+  }
+
+  if @romaji is some(romaji) { ways + romaji[at] } else { ways }
+}
+
+// This goes back from the end of the text, so that what follows each syllable is known.
+fn World.turn_romaji_on(edit self) {
+  var romaji = List.filled(@text.size, List<Way>())
+  for at in reverse 0..@text.size {
+    var spelled = List<(List<Text>, Int, Int)>()
+    for (part, rarity) in @parts_at(at) {
+      length = part.characters.size
+      setting = Setting { next: @whole_readings(at + length), marks: optional_marks(part.syllable) }
+      spelled.push((romaji_model.spellings(part.syllable, setting), length, rarity))
+    }
+
+    for length in romaji_model.title_syllables(@text[at..]) {
+      setting = Setting { next: @whole_readings(at + length), is_romaji_only: true }
+      spelled.push((romaji_model.spellings(@text[at..at + length], setting), length, 0))
+    }
+
+    if @text[at] == "は" { spelled.push((["wa"], 1, 50)) }
+    if @text[at] == "へ" { spelled.push((["e"], 1, 50)) }
+
+    var ways = Set<Way>()
+    for (all, length, rarity) in spelled {
+      for spelling in all {
+        ways.extend(full_or_shortened(spelling.chars.map(symbol => "{symbol}"), length, rarity))
+      }
+    }
+
+    romaji[at] = ways.keys()
+    @romaji = romaji
+  }
+}
+
+fn World.whole_readings(self, at: Int) -> List<Text> {
+  @ways(at).filter(way => way.kind == :full).map(way => way.symbols.join(""))
 }
 
 // Lists the score of every way to finish a match that has reached `at`.
@@ -208,7 +268,8 @@ fn World.random_ways(self, edit rng: Rng, is_allowed: fn(Way) -> Bool) -> List<W
   while at < @text.size and rng.below(8) > 0 {
     ways = @ways(at).filter(is_allowed)
     way = ways[rng.below(ways.size)]
-    if not optional.has(@text[at]) or rng.chance(0.5) { chosen.push(way) }
+    has_letter = @text[at..at + way.length].any(character => not optional.has(character))
+    if has_letter or rng.chance(0.5) { chosen.push(way) }
     at += way.length
   }
 
@@ -267,17 +328,19 @@ test "a query gets the best of all the ways that it matches, or none" (seed: u64
     world = random_world(edit rng, sounds)
     typed = world.random_ways(edit rng, _ => true).flat_map(way => way.symbols)
     query = with_strays(edit rng, typed, sounds + words + optional + tones + [" "], 2)
-
-    var scores = List<Score>()
-    for start in 0..=world.text.size {
-      scores += world.scores(start, query, world.first_score(start), false)
-    }
-
-    (text, keystrokes) = (written(edit rng, world.text), written(edit rng, query))
-    found = world.item(edit rng, text).find(keystrokes.join(""))
-    expect found?.score == scores.min_by(cost_of)
-    if found is some(each) { world.check_pieces(query, text, keystrokes, each) }
+    text = written(edit rng, world.text)
+    world.check_query(edit rng, query, text, world.item(edit rng, text))
   }
+}
+
+fn World.check_query(self, edit rng: Rng, query: [Text], text: [Text], item: Item) {
+  var scores = List<Score>()
+  for start in 0..=@text.size { scores += @scores(start, query, @first_score(start), false) }
+
+  keystrokes = written(edit rng, query)
+  found = item.find(keystrokes.join(""))
+  expect found?.score == scores.min_by(cost_of)
+  if found is some(each) { @check_pieces(query, text, keystrokes, each) }
 }
 
 test "a full reading never scores below its initials" (seed: u64) {
@@ -355,4 +418,102 @@ fn check_search(items: [Item], query: Str, limit: Size) {
   hits.sort_by(hit => cost_of(hit.found.score))
   expect readings.search(items, query) == hits
   expect readings.search(items, query, limit) == hits.first_items(limit)
+}
+
+const kana: List<Text> = [
+  "い", "う", "お", "く", "じ", "ち", "と", "に", "は", "へ", "ぶ", "ぽ", "ま", "を",
+]
+
+// How these are typed depends on their neighbors.
+const joining_kana: List<Text> = ["ん", "っ", "っ", "ー", "う", "お", "ょ", "ぁ", "ぅ"]
+const among_kana: List<Text> = ["b", "c", "h", "a", "3", "-", "'"]
+
+fn random_kana_world(edit rng: Rng) -> World {
+  sounds = some_of(edit rng, kana, 3, 3)
+    + some_of(edit rng, joining_kana, 3, 3)
+    + some_of(edit rng, among_kana, 0, 3)
+  var world = World { entries: [], text: some_of(edit rng, sounds + words + ["·"], 1, 6) }
+  for _ in 0..rng.below(4) {
+    var parts = List<Part>(), at = rng.below(world.text.size)
+    while at < world.text.size and (parts.is_empty() or rng.chance(0.4)) {
+      characters = world.text[at..].first_items(1 + rng.below(2))
+      parts.push(Part { characters, syllable: some_of(edit rng, sounds, 1, 3) })
+      at += characters.size
+    }
+
+    world.entries.push(Entry { parts, commonness: 50 * rng.below(3) })
+  }
+
+  world
+}
+
+test "with romaji too, a query gets the best of all the ways that it matches" (seed: u64) {
+  var rng = random.new(seed)
+  table = Table.new(romaji: true)
+  letters = "aiueobcfhkmnptwxy".chars.map(letter => "{letter}")
+  for _ in 0..5 {
+    var world = random_kana_world(edit rng)
+    world.turn_romaji_on()
+    text = written(edit rng, world.text)
+    item = world.item(edit rng, text, table)
+    for _ in 0..6 {
+      var query = world.random_ways(edit rng, _ => true).flat_map(way => way.symbols)
+      if query.size > 0 and rng.chance(0.3) { _ = query.remove(rng.below(query.size)) }
+      query = with_strays(edit rng, query, letters + optional + world.text, 1)
+      world.check_query(edit rng, query, text, item)
+    }
+
+    // Any kana's syllables may be tried with any letter, whether or not what follows allows it.
+    start = rng.below(world.text.size)
+    for letter in letters {
+      world.check_query(edit rng, world.text[..start] + [letter], text, item)
+    }
+  }
+}
+
+test "a match in romaji never scores below the initials of its own pieces" (seed: u64) {
+  var rng = random.new(seed)
+  table = Table.new(romaji: true)
+  for _ in 0..5 {
+    var world = random_kana_world(edit rng)
+    world.turn_romaji_on()
+    item = world.item(edit rng, world.text, table)
+    ways = world.random_ways(edit rng, way => way.kind != :shortened)
+    query = ways.map(way => way.symbols.join("")).join(if rng.chance(0.5) { " " } else { "" })
+    full = item.find(query) else panic("a spelling didn't find its title")
+    initials =
+      full.pieces.map(piece => "{unicode.graphemes(query[piece.query.start..]).list()[0]}").join("")
+    expect item.find(initials) is some(found) and not found.score.beats(full.score)
+  }
+}
+
+test "romaji takes nothing away, and adds nothing to a query with no Latin letter" (seed: u64) {
+  var rng = random.new(seed)
+  table = Table.new(romaji: true)
+  for _ in 0..5 {
+    world = random_kana_world(edit rng)
+    (off, on) = (world.item(edit rng, world.text), world.item(edit rng, world.text, table))
+    for _ in 0..10 {
+      var typed = world.random_ways(edit rng, _ => true).flat_map(way => way.symbols)
+      if typed.size > 0 and rng.chance(0.3) { _ = typed.remove(rng.below(typed.size)) }
+      query = with_strays(edit rng, typed, joining_kana + optional, 1).join("")
+      if off.find(query) is some(before) {
+        expect on.find(query) is some(after) and not before.score.beats(after.score)
+      }
+
+      if not query.bytes.any(byte => byte.is_letter()) { expect on.find(query) == off.find(query) }
+    }
+  }
+}
+
+test "separators at the start of a query count where a reading in kana has them" (seed: u64) {
+  var rng = random.new(seed)
+  var table = Table.new(romaji: true)
+  sounds: List<Text> = ["お", "ん", "ー", "-", "'"]
+  for word in words + words { table.add(word, some_of(edit rng, sounds, 1, 3).join("")) }
+  items = List.filled_by(30, _ => Item.new(table, some_of(edit rng, sounds + words, 0, 5).join("")))
+  for _ in 0..4 {
+    query = some_of(edit rng, separators, 1, 12) + some_of(edit rng, ["o", "n", "お"], 0, 2)
+    check_search(items, query.join(""), rng.below(items.size))
+  }
 }
