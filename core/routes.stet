@@ -90,6 +90,7 @@ fn explore(lattice: Lattice, query: [Character]) -> List<Node> {
   claim is_closed(lattice, query, result, [])
 
   var search = Search { visited: [], waiting: Heap() }
+  search.visited.reserve(lattice.characters.size + 1)
   for start in 0..lattice.characters.size + 1 {
     invariant search.is_valid(lattice, query)
     invariant has_starts(lattice, search.visited, start) and search.visited.size == start

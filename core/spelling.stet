@@ -5,7 +5,7 @@ import ./characters { Character, Key }
 pub data Written { keys: List<Key>, optional: List<Key> } where keys.size > 0
 
 // Returns how many of the keys lie behind, once `key` is typed after the first `done` of them.
-pub fn Written.after(self, done: Size, key: Key) -> Size? {
+pub inline fn Written.after(self, done: Size, key: Key) -> Size? {
   claim @comes_next(done, key, result)
 
   for i in done..@keys.size {

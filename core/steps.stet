@@ -92,7 +92,7 @@ spec fn types_reading(lattice: Lattice, query: [Character], step: Step, reading:
 }
 
 // Returns every step that can be taken from a position.
-pub fn steps_from(lattice: Lattice, query: [Character], at: Position) -> List<Step> {
+pub inline fn steps_from(lattice: Lattice, query: [Character], at: Position) -> List<Step> {
   claim every step: Step {
     result.has(step) == (step.start == at and is_step(lattice, query, step))
   }

@@ -82,7 +82,7 @@ pub fn Table.add(edit self, word: Str, reading: Str, commonness: Commonness = 10
 
   entry = parse_entry(word, reading, commonness)
   extra = romaji_for(entry.readings, @has_romaji)
-  @add_readings(entry.word, entry.readings + extra)
+  @add_readings(entry.word, (take entry.readings) + extra)
 }
 
 fn Table.add_readings(edit self, word: [Key], take readings: List<Placed>) {
