@@ -12,7 +12,7 @@ pub type Rarity = Int where 0 <= it <= 100
 pub data Reading { spellings: Spellings, length: Size, rarity: Rarity } where length > 0
 
 // Romaji takes at least one Latin letter. Kana alone are left to the reading as it's written.
-pub type Spellings = written(Written) | romaji(Graph)
+pub type Spellings = written(Written) | romaji(Frozen<Graph>)
 
 pub spec fn Reading.is_begun(self, symbols: [Character], next: Consonants) -> Bool {
   match @spellings {

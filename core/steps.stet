@@ -173,7 +173,7 @@ fn add_romaji_steps(
   query: [Character],
   at: Position,
   reading: Reading,
-  graph: Graph,
+  graph: Frozen<Graph>,
 ) {
   proved require at.symbol < query.size and reading.spellings == :romaji(graph)
   claim every step: Step {

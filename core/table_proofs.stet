@@ -10,6 +10,24 @@ spec fn Table.readings_of(self, word: [Key]) -> [Placed] {
   }
 }
 
+// A word's readings have been followed by the `added` ones, and then perhaps by those in romaji.
+spec fn gains(before: [Placed], after: [Placed], added: [Placed], has_romaji: Bool) -> Bool {
+  kept = before + added
+  if not has_romaji { return after == kept }
+  kept.is_prefix_of(after) and are_romaji_for(after[kept.size..], added)
+}
+
+// Each of `readings` is in romaji, and has the characters and the rarity of one of `sources`.
+spec fn are_romaji_for(readings: [Placed], sources: [Placed]) -> Bool {
+  every placed in readings {
+    placed.reading.spellings is :romaji(_) and any source in sources {
+      placed.start == source.start
+        and placed.reading.length == source.reading.length
+        and placed.reading.rarity == source.reading.rarity
+    }
+  }
+}
+
 // `placed` is a reading of a word that the text has at `start`, and that ends by `limit`.
 spec fn Table.places(self, text: [Character], start: Int, limit: Int, placed: Placed) -> Bool {
   any end in start + 1..limit + 1 {

@@ -1,6 +1,7 @@
 // The user's table of readings, and the search for its words in a text.
 import unicode
 import ./characters { Character, Key, is_joiner }
+import ./graphs { Graph }
 import ./kana
 import ./lattice { Lattice, Placed }
 import ./reading { Reading }
@@ -31,12 +32,17 @@ EntryError is Shown {
 // The node that follows each node and key.
 type Children = Map<(Size, Key), Size>
 
+// A dictionary has the same syllables many times over. Sharing their graphs saves most of the
+// memory that romaji takes, and keeps them in the cache during a search.
+type Graphs = Map<Written, Frozen<Graph>>
+
 // The words are kept in a trie, whose root is node 0.
 pub type Table {
   children: Children,
   // For each node, the readings of the word that ends there, placed from the start of that word.
   readings: List<List<Placed>>,
   has_romaji: Bool,
+  graphs: Graphs = Map(),
 }
   claim is_tree(@children, @readings.size)
 
@@ -70,19 +76,21 @@ pub fn Table.add(edit self, word: Str, reading: Str, commonness: Commonness = 10
   // The word gains the entry's readings and loses none, and no other word changes.
   claim if parse_entry(word, reading, commonness) returns entry {
     succeeds and every other: List<Key> {
-      @readings_of(other)
-        == (old self).readings_of(other)
-          + if other == entry.word {
-            entry.readings + romaji_for(entry.readings, @has_romaji)
-          } else {
-            []
-          }
+      gains(
+        (old self).readings_of(other),
+        @readings_of(other),
+        if other == entry.word { entry.readings } else { [] },
+        old @has_romaji,
+      )
     }
   }
 
-  entry = parse_entry(word, reading, commonness)
-  extra = romaji_for(entry.readings, @has_romaji)
-  @add_readings(entry.word, (take entry.readings) + extra)
+  var entry = parse_entry(word, reading, commonness)
+  if @has_romaji {
+    entry.readings.append(in_romaji(entry.readings, edit @graphs))
+  }
+
+  @add_readings(entry.word, take entry.readings)
 }
 
 fn Table.add_readings(edit self, word: [Key], take readings: List<Placed>) {
@@ -100,15 +108,19 @@ fn Table.add_readings(edit self, word: [Key], take readings: List<Placed>) {
 }
 
 // Romaji adds a reading beside each one that has kana, so it can't take a match away.
-fn romaji_for(readings: [Placed], is_on: Bool) -> List<Placed> {
-  if is_on { readings.filter_map(in_romaji) } else { [] }
-}
+fn in_romaji(readings: [Placed], edit known: Graphs) -> List<Placed> {
+  claim are_romaji_for(result, readings)
 
-fn in_romaji(placed: Placed) -> Placed? {
-  :written(written) = placed.reading.spellings else return none
-  if not written.keys.any(kana.is_kana) { return none }
-  reading = Reading { ..placed.reading.value, spellings: :romaji(romaji.of_reading(written)) }
-  Placed { ..placed, reading: Frozen.of(reading) }
+  var added = List<Placed>()
+  for placed in readings {
+    :written(written) = placed.reading.spellings else continue
+    if not written.keys.any(kana.is_kana) { continue }
+    graph = known.get_or_insert_by(written, () => Frozen.of(romaji.of_reading(written)))
+    reading = Reading { ..placed.reading.value, spellings: :romaji(graph) }
+    added.push(Placed { ..placed, reading: Frozen.of(reading) })
+  }
+
+  added
 }
 
 // Returns the node at which the word ends.

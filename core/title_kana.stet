@@ -5,7 +5,7 @@ import ./kana
 import ./reading { Rarity, Reading }
 import ./romaji
 
-pub data Syllable { word: List<Key>, spellings: Graph, rarity: Rarity = 0 }
+pub data Syllable { word: List<Key>, spellings: Frozen<Graph>, rarity: Rarity = 0 }
 
 pub fn Syllable.reading(self) -> Reading {
   Reading { spellings: :romaji(@spellings), length: @word.size, rarity: @rarity }
@@ -41,8 +41,10 @@ fn kana_and_pairs() -> List<List<Key>> {
   sounds
 }
 
-fn syllable(word: [Key]) -> Syllable { Syllable { word, spellings: romaji.of_title(word) } }
+fn syllable(word: [Key]) -> Syllable {
+  Syllable { word, spellings: Frozen.of(romaji.of_title(word)) }
+}
 
 fn particle(written: Char, sound: Char) -> Syllable {
-  Syllable { word: [:single(written)], spellings: romaji.of_title([:single(sound)]), rarity: 50 }
+  Syllable { ..syllable([:single(sound)]), word: [:single(written)], rarity: 50 }
 }
