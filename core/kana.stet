@@ -62,19 +62,21 @@ pub fn is_kana(key: Key) -> Bool { spellings_by_kana.has(text_of(key)) }
 // Returns the spellings of one kana or one pair. Anything else has none.
 pub fn spellings(keys: [Key]) -> List<Text> {
   match keys {
-    [only] => spellings_by_kana.get(text_of(only)) else []
+    [only] => own_spellings(only)
     [first, :single(second)] => pair_spellings(first, second)
     else => []
   }
 }
+
+fn own_spellings(kana: Key) -> List<Text> { spellings_by_kana.get(text_of(kana)) else [] }
 
 fn pair_spellings(first: Key, second: Char) -> List<Text> {
   is_glide = second is 'ゃ' | 'ゅ' | 'ょ'
   if not (is_glide or second is 'ぁ' | 'ぃ' | 'ぅ' | 'ぇ' | 'ぉ') { return [] }
   if not is_kana(first) or is_small(first) or first == :single('ん') { return [] }
 
-  ending = spellings([:single(second)])[0]
-  stems: List<Text> = spellings([first]).map(spelling => copy spelling[..spelling.size - 1])
+  ending = own_spellings(:single(second))[0]
+  stems: List<Text> = own_spellings(first).map(spelling => copy spelling[..spelling.size - 1])
   if not is_glide {
     return stems_before_a_vowel(first, stems[0]).map(stem => stem + ending)
   }
@@ -83,7 +85,9 @@ fn pair_spellings(first: Key, second: Char) -> List<Text> {
     + stems.filter(stem => stem is "sh" | "ch" | "j").map(stem => stem + ending.trim_prefix("y"))
 }
 
-fn is_small(kana: Key) -> Bool { spellings([kana]).any(spelling => spelling.starts_with("x")) }
+fn is_small(kana: Key) -> Bool {
+  own_spellings(kana).any(spelling => spelling.starts_with("x"))
+}
 
 fn stems_before_a_vowel(kana: Key, hepburn: Str) -> List<Text> {
   match kana {

@@ -79,6 +79,10 @@ pub proof fn spellings_begin_the_reading(reading: Reading, symbols: [Character],
   if reading.spellings is :written(written) {
     spelling.spellings_begin_the_reading(written, symbols)
   }
+
+  if reading.spellings is :romaji(graph) {
+    graphs.beginnings_are_begun(graph.value, symbols, next, min(symbols.size, 2))
+  }
 }
 
 pub spec fn Reading.takes_alike(self, a: [Character], b: [Character], next: Consonants) -> Bool {

@@ -182,13 +182,40 @@ fn add_romaji_steps(
         or (step.start == at and types_reading(lattice, query, step, reading)))
   }
 
+  next = lattice.consonants_after(at.character, reading)
+  prove every stop in at.symbol + 1..query.size + 1 {
+    if graph.is_begun(query[at.symbol..stop], next) { graph.has_edge(0, query[at.symbol].key) }
+  } by {
+    graphs.beginnings_are_begun(graph.value, query[at.symbol..stop], next, 1)
+  }
+
   // Most readings end here, before anything is allocated.
   if not graph.has_edge(0, query[at.symbol].key) { return }
 
-  next = lattice.consonants_after(at.character, reading)
   var states: List<Size> = [0], has_letter = false
   for end in at.symbol..query.size {
+    invariant every state: Size {
+      states.has(state) == graph.reaches(query[at.symbol..end], next, state)
+    }
+
+    invariant has_letter == characters.has_latin_letter(query[at.symbol..end])
+    invariant every step: Step {
+      steps.has(step)
+        == ((old steps).has(step)
+          or (step.start == at
+            and step.end.symbol <= end
+            and types_reading(lattice, query, step, reading)))
+    }
+
     states = graph.after(states, query[end].key, next)
+    spec typed = query[at.symbol..end + 1]
+    prove every state: Size { states.has(state) == graph.reaches(typed, next, state) }
+    prove every stop in end + 1..query.size + 1 {
+      if graph.is_begun(query[at.symbol..stop], next) { graph.is_begun(typed, next) }
+    } by {
+      graphs.beginnings_are_begun(graph.value, query[at.symbol..stop], next, typed.size)
+    }
+
     if states.is_empty() { return }
     has_letter = has_letter or is_latin_letter(query[end].key)
     if not has_letter { continue }
