@@ -62,3 +62,13 @@ pub spec fn Lattice.readings_from(self, start: Size) -> [Frozen<Reading>] {
   is_inside = start + 1 < @bounds.size and @bounds[start] <= @bounds[start + 1] <= @readings.size
   if is_inside { @readings[@bounds[start]..@bounds[start + 1]] } else { [] }
 }
+
+// Apart from its readings in romaji, this has just the characters and readings of `plain`.
+pub spec fn Lattice.adds_romaji_to(self, plain: Lattice) -> Bool {
+  @characters == plain.characters and every at in 0..@characters.size {
+    every reading: Frozen<Reading> {
+      plain.readings_from(at).has(reading)
+        == (@readings_from(at).has(reading) and reading.spellings is :written(_))
+    }
+  }
+}

@@ -28,10 +28,36 @@ spec fn are_romaji_for(readings: [Placed], sources: [Placed]) -> Bool {
   }
 }
 
+spec fn Table.has_only_romaji(self) -> Bool {
+  every word: List<Key> {
+    every placed in @readings_of(word) { placed.reading.spellings is :romaji(_) }
+  }
+}
+
+// Apart from its readings in romaji, this table has just those of `plain`, which has romaji off.
+pub spec fn Table.adds_romaji_to(self, plain: Table) -> Bool {
+  not plain.has_romaji and every word: List<Key> {
+    every placed: Placed {
+      plain.readings_of(word).has(placed)
+        == (@readings_of(word).has(placed) and placed.reading.spellings is :written(_))
+    }
+  }
+}
+
 // `placed` is a reading of a word that the text has at `start`, and that ends by `limit`.
 spec fn Table.places(self, text: [Character], start: Int, limit: Int, placed: Placed) -> Bool {
   any end in start + 1..limit + 1 {
     has_shifted(@readings_of(word_at(text, start, end)), start, placed)
+  }
+}
+
+pub proof fn romaji_moves_no_reading(off: Table, on: Table, text: [Character]) {
+  require on.adds_romaji_to(off) and text.size <= 1 << 48  // Every real list fits.
+  claim every start in 0..text.size {
+    every placed: Placed {
+      off.places(text, start, text.size, placed)
+        == (on.places(text, start, text.size, placed) and placed.reading.spellings is :written(_))
+    }
   }
 }
 

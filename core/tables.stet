@@ -48,6 +48,7 @@ pub type Table {
 
 // With `romaji`, kana can be typed in Latin letters too, both in its readings and in titles.
 pub fn Table.new(romaji: Bool = false) -> Table {
+  claim result.has_romaji == romaji and result.has_only_romaji()
   claim if not romaji {
     every word: List<Key> { result.readings_of(word).is_empty() }
   }
@@ -55,6 +56,8 @@ pub fn Table.new(romaji: Bool = false) -> Table {
   var table = Table { children: Map(), readings: [[]], has_romaji: romaji }
   if not romaji { return table }
   for syllable in title_kana.syllables() {
+    invariant table.has_romaji and table.has_only_romaji()
+
     table.add_readings(syllable.word, [Placed { start: 0, reading: Frozen.of(syllable.reading()) }])
   }
 
@@ -72,6 +75,7 @@ pub fn Table.new(romaji: Bool = false) -> Table {
 pub fn Table.add(edit self, word: Str, reading: Str, commonness: Commonness = 100)
     fails EntryError {
   claim if fails { identical(self, old self) }
+  claim @has_romaji == old @has_romaji
 
   // The word gains the entry's readings and loses none, and no other word changes.
   claim if parse_entry(word, reading, commonness) returns entry {
@@ -211,6 +215,10 @@ fn Table.place_words(self, edit placed: List<Placed>, text: [Character], start: 
 data Entry { word: List<Key>, readings: List<Placed> }
 
 fn parse_entry(word: Str, written: Str, commonness: Commonness) -> Entry fails EntryError {
+  claim if succeeds {
+    every placed in result.readings { placed.reading.spellings is :written(_) }
+  }
+
   syllables = unicode.words(written)
   if syllables.is_empty() { fail :empty_reading }
   parts = if syllables.size == 1 { [characters.keys(word)] } else { parts_of(word) }
