@@ -27,15 +27,16 @@ fn main() {
 [行]人
 ```
 
-demo/ has a larger table, with Japanese too. In this folder:
+demo/ has a larger table, with Japanese in romaji too. In this folder:
 
     stet build demo/main.stet -o tmp/demo
     tmp/demo bj sentochihiro
 
 | Call | What it does |
 |-|-|
+| `Table.new(romaji = false)` | Makes a table with no entries. See [Romaji](#romaji) for the option. |
 | `table.add(word, reading, commonness = 100)` | Adds a reading, or fails with an `EntryError`. |
-| `parse_table(text)` | Reads a whole table, or fails with a `LineError` that names the line. |
+| `parse_table(text, romaji = false)` | Reads a whole table, or fails with a `LineError` that names the line. |
 | `Item.new(table, text)` | Prepares a text. It doesn't see entries that are added later. |
 | `search(items, query, limit = none)` | Returns a `Hit { index, found }` for each item that matches, best first. |
 | `item.find(query)` | Returns one item's best `Match`, or none. |
@@ -51,15 +52,35 @@ A `Match` has a `score`, its `highlights`, and the `pieces` that say what each p
 今日     kyou       # One syllable for the whole word, which is highlighted as a whole.
 今日|は  kyou wa    # A syllable for each part between bars.
 ```
-People may leave off any of a reading's tone marks (Latin or Zhuyin), tone numbers, apostrophes and hyphens, and may type ü as u or v. A reading may have `u:` for ü, as CC-CEDICT does, and can then be typed with the colon too. Readings can be in any script. None is built in, so kana need entries too, though one entry serves both hiragana and katakana.
+People may leave off any of a reading's tone marks (Latin or Zhuyin), tone numbers, apostrophes and hyphens, and may type ü as u or v. A reading may have `u:` for ü, as CC-CEDICT does, and can then be typed with the colon too. Readings can be in any script. Unless romaji is on, none is built in, so kana need entries too, though one entry serves both hiragana and katakana.
 
 In a table's text:
 - A field that starts with # begins a comment.
-- A full-width ％ or ＃ works as % or # does, and a commonness may have full-width digits.
+- A full-width ％ or ＃ works as % or # does, and a word's ｜ as | does. A commonness may have full-width digits.
 - A line is refused as a bad commonness if its last field, before any comment, follows a syllable and is a bare number: digits of either width, with at most one decimal point. So `今日 kyou 90` is refused. If you mean the number as a syllable, put a commonness after it, as in `第1 dai 1 100%`.
 - A line is refused if its word has a bar but its reading has only one syllable, as in `今日|は kyouwa`.
 
-`add` refuses neither. It takes the number as a syllable, and the bar as a character of the word.
+`add` refuses neither. It takes the number as a syllable, and the bar as a character of the word. To `add`, ｜ is never a bar.
+
+## Romaji
+With `Table.new(romaji: true)` or `parse_table(text, romaji: true)`, kana can be typed in Latin letters. Then `東京 とう きょう` is found by `toukyou`, `tokyo`, `東kyo` and `とうky`, and ラーメン is found by `ramen` with no entry. It covers hiragana, and katakana of either width.
+
+**Spellings**
+1. A kana has its Hepburn spelling, with ぢ ji, づ zu, ゐ wi, ゑ we, を wo and ゔ vu. し, ち, つ, ふ, じ, ぢ, づ and を are also si, ti, tu, hu, zi, di, du and o.
+2. A small kana, including っ, is spelled as its large one, with or without x or l in front.
+3. A large kana other than ん also makes a pair with a following ゃ, ゅ, ょ or small vowel, and drops its own vowel.
+   - Before ゃ, ゅ or ょ, any of its spellings serves: kya, sya, jya, dyu. After sh, ch or j, the y may go: sha.
+   - Before a small vowel, only Hepburn serves: ファ fa, ティ ti, シェ she. Here う gives w, and い y. く, ぐ, て, で and に may also give kw, gw, th, dh and ny.
+4. ん is n, nn or n'. It's also m if what follows can begin with b, m or p.
+5. っ is also any consonant (a to z, except a, e, i, o and u) that what follows can begin with, and t if that can begin with ch.
+6. "What follows" is the rest of the syllable. At a syllable's end, it's every reading that starts at the title's next character, whichever one is then typed.
+7. After a kana or pair that's typed in romaji, within one syllable, a long vowel may be left off: う after o or u, お after o, or ー after any vowel. That ー may also be typed as the vowel, or as a hyphen.
+
+**In a table's readings,** each kana or pair may be typed as itself or in romaji, in any mixture. The entry's commonness applies. A reading's other characters are typed as they are without romaji.
+
+**In a title,** kana need no entries. Each kana, each pair, and either of those together with a following long vowel or っ, is a syllable, with commonness 100. These syllables are typed in romaji only, though each character can still be entered as itself. は alone is also wa, and へ alone e, with commonness 50. Entries for kana still add their readings.
+
+**Scores.** Each spelling is a reading like any other, and may be shortened. One that only leaves off long vowels is full. Completeness counts what was typed, so `toukyou` has 7 and `tokyo` 5, and a match's initials are those of its own pieces.
 
 ## Matching and ranking
 - A character is what a person sees as one, with its accents or variation selector. Case, width, accents on Latin letters, the kind of kana and the form of an apostrophe or a hyphen make no difference.
@@ -78,23 +99,27 @@ Results are ordered by these, each of which breaks the ties of the one before. I
 ## Speed
 A query over 100,000 titles of ten characters takes one or two tenths of a second. The combinations of readings are never listed. At worst, the time and memory for an item grow with its length times the query's, as when one character is repeated: 1,000 of those against 2,000 keystrokes take about 3 seconds and 175 MB. The package sets no limit on either length, so a server should.
 
+Romaji's spellings are never listed either. A table with it takes about 7 ms to make, and a syllable of 200 kana is then added, prepared and matched in a millisecond or two. A query over 100,000 titles of ten kana takes one or two tenths of a second. Repetition is the worst case here too: if every title is お ten times, `ooo` takes about a second, and ten of that letter take nearly two. Each of a table's readings in kana gets a second reading beside it, so titles that use them take longer to prepare and search than with romaji off.
+
 With a `limit`, a hundred spaces, apostrophes or hyphens at the start of a query add little. Each item is ranked with just the end of that run, from the first separator that it needs. Each separator that isn't cut adds about a microsecond for a title of ten characters. That leaves some searches slow:
 - Every hit that's returned is matched against all of them. So a hundred spaces alone, with no limit, take about 7 seconds over those titles.
 - Few or none are cut for an item that needs one from early in the run, as a title with a space does if one space is followed by 99 hyphens, or for an item with a reading that begins with two of them, such as `--`.
 
 ## What's proved, and what's tested
 Proved, for every call that returns:
-- **Table.** An entry adds its readings to its own word, takes none away, and changes no other word. One that's refused leaves the table as it was. An item gets the readings of every table word that's in it, and no others.
+- **Table.** An entry adds its readings to its own word, takes none away, and changes no other word. One that's refused leaves the table as it was. An item gets the readings of every table word that's in it, and no others. With romaji on, a title's own syllables count as table words, and an entry's readings in romaji have its commonness.
 - **Matches.** Given those readings, no match is missed or made up, and the item gets the best one's score and pieces. Typing an item's own text finds it.
 - **Pieces.** They cover the query in order, with no gap or overlap. Each is an allowed way to type the characters that it points at, and no letter or digit of the text lies between two of them.
 - **Highlights.** They cover just the pieces' text, in order and with neighbors joined, and begin and end between characters. There's at least one, unless the query is only separators (spaces, apostrophes and hyphens). `marked` returns the text with your marks around each.
 - **Initials.** On any one item, a query that can match with nothing shortened scores above every query with fewer letters and digits, or with as many and less punctuation. No separators in either change that. So `aoino` beats `a o i n`, and `きー` beats `き`.
-  - Initials that leave off only an apostrophe or a hyphen, as `n` does for `n'`, don't score higher if both queries have the same separators. They can if one of those separators is also in a reading of the item, as NOTES.md shows.
+  - Initials that leave off only an apostrophe or a hyphen, as `n` does for `n'`, don't score higher if both queries have the same separators. They can if one of those separators is also in a reading of the item, as NOTES.md shows. With romaji, that includes the apostrophe of n' and the hyphen for ー.
   - If none of a match's separators stands for anything in the text, the query without them scores at least as well.
 - **Search.** Each hit is its item's best match, and no item is listed twice. No hit comes after a worse one, and ties stay in order. There are at most `limit` hits, and an item that matches is only left out if that many rank above it. All of this holds however many separators the query starts with.
+- **Romaji.** All of the above holds with it on or off. For the same entries, added one at a time, turning it on never loses an item's match or lowers its score, and a query with no Latin letter matches the same items with the same scores.
 
-The proofs take two things as given, which are only tested:
+The proofs take three things as given, which are only tested:
 - How a text is split into characters, which of those count as the same, and which are letters, punctuation or separators. The tests try every capital letter, every Latin letter, the katakana from ァ to ヶ, the accents from U+0300 to U+036F, and all of full-width ASCII.
 - How an entry or a table's text becomes a word and its readings: syllables, tones, ü and `u:`, which marks may be left off, commonness, comments, and which entries are refused.
+- Which spellings romaji gives: the seven rules, what follows a syllable, and which syllables a title's kana make.
 
-tests/model.tests compares the package with a model that does list every combination, on tables, texts and queries in mixed case, width, accents and kana. Speed is only tested too. Indexes and arithmetic are checked at run time.
+tests/model.tests compares the package with a model that does list every combination, on tables, texts and queries in mixed case, width, accents and kana. The model has its own rules for romaji, on 19 kana of every kind. Speed is only tested too. Indexes and arithmetic are checked at run time.

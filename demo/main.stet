@@ -3,10 +3,13 @@ import readings { Item }
 
 const table_file: [u8] = embed "table.txt"
 const titles_file: [u8] = embed "titles.txt"
-const samples: List<Text> = ["bj", "北jingdx", "hang", "xi'an", "sentochihiro", "kyounoramen"]
+
+const samples: List<Text> = [
+  "bj", "北jingdx", "hang", "xi'an", "sentochihiro", "kyounoramen", "kiminonawa", "hikkoshi",
+]
 
 fn main() {
-  table = readings.parse_table(table_file.utf8_lossy())
+  table = readings.parse_table(table_file.utf8_lossy(), romaji: true)
   items = titles_file.utf8_lossy().lines().map(title => Item.new(table, title))
 
   typed = Env.args().map(argument => argument.utf8_lossy())

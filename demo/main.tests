@@ -14,7 +14,9 @@ test "the samples find their titles" {
     hang: [杭]州旅行  中国银[行]
     xi'an: [西安]
     sentochihiro: [千と千尋]の神隠し
-    kyounoramen: [今日のラ]ー[メン]
+    kyounoramen: [今日のラーメン]
+    kiminonawa: [君の名は]。
+    hikkoshi: [引っ越し]
 
     """
 }

@@ -34,19 +34,17 @@
 重庆 chóng qìng
 音乐 yīn yuè
 
-# Japanese. An entry for a hiragana also serves its katakana.
-東 tou 60%
-東 higashi 40%
-京 kyou
-東京 to kyo
-物語 mono gatari
-千 sen 80%
-千尋 chi hiro
-神隠 kami kaku
-今日 kyou
-と to
-の no
-し shi
-ら ra
-め me
-ん n
+# Japanese. Romaji is on, so readings can be in kana, and a title's own kana need no entries.
+東 とう 60%
+東 ひがし 40%
+京 きょう
+東京 とう きょう
+物語 もの がたり
+千 せん 80%
+千尋 ち ひろ
+神隠 かみ かく
+今日 きょう
+君 きみ
+名 な
+引 ひ
+越 こ

@@ -9,3 +9,5 @@
 東京物語
 千と千尋の神隠し
 今日のラーメン
+君の名は。
+引っ越し
