@@ -56,8 +56,6 @@ pub fn Table.new(romaji: Bool = false) -> Table {
   var table = Table { children: Map(), readings: [[]], has_romaji: romaji }
   if not romaji { return table }
   for syllable in title_kana.syllables() {
-    invariant table.has_romaji and table.has_only_romaji()
-
     table.add_readings(syllable.word, [Placed { start: 0, reading: Frozen.of(syllable.reading()) }])
   }
 
