@@ -120,6 +120,6 @@ Proved, for every call that returns:
 The proofs take three things as given, which are only tested:
 - How a text is split into characters, which of those count as the same, and which are letters, punctuation or separators. The tests try every capital letter, every Latin letter, the katakana from ァ to ヶ, the accents from U+0300 to U+036F, and all of full-width ASCII.
 - How an entry or a table's text becomes a word and its readings: syllables, tones, ü and `u:`, which marks may be left off, commonness, comments, and which entries are refused.
-- Which spellings romaji gives: the seven rules, what follows a syllable, and which syllables a title's kana make.
+- Which spellings romaji gives: that each reading with kana gets them, the seven rules, what follows a syllable, and which syllables a title's kana make.
 
 tests/model.tests compares the package with a model that does list every combination, on tables, texts and queries in mixed case, width, accents and kana. The model has its own rules for romaji, on 19 kana of every kind. Speed is only tested too. Indexes and arithmetic are checked at run time.
