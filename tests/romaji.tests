@@ -136,6 +136,22 @@ test "ん is m before b, m or p" {
   expect item("新聞", lines).find("shimbum") is none
 }
 
+test "っ doubles every consonant and no vowel, and ん is m before no other letter" {
+  base = Table.new(romaji: true)
+  for letter in "abcdefghijklmnopqrstuvwxyz".chars {
+    var table = copy base
+    table.add("甲", "{letter}")
+    is_doubled = Item.new(table, "乙っ甲").find("乙{letter}甲")?.score.complete == 3
+    expect is_doubled == (letter is not 'a' | 'e' | 'i' | 'o' | 'u')
+    expect (Item.new(table, "乙ん甲").find("乙m甲") is not none) == (letter is 'b' | 'm' | 'p')
+  }
+}
+
+test "a ch whose h is a っ only counts where that っ can be h" {
+  (title, is_found) = each(("甲は", true), ("甲か", false))
+  expect (item(title, "甲 っcっ").find("tc") is not none) == is_found
+}
+
 test "within a syllable, what follows is just the rest of it" {
   text = item("甲ば", "甲 さんぽ\n甲 きっと\n甲 しんー\n甲 てん-")
   for query in ["sampoba", "kittoba", "temba", "tem-ba"] { expect shown(text, query) == "[甲ば]" }
