@@ -104,6 +104,8 @@ fn stems_before_a_vowel(kana: Key, hepburn: Str) -> List<Text> {
 
 // Returns true if `key` only lengthens the vowel that the spelling ends with.
 pub fn is_long_vowel(key: Key, spelling: Str) -> Bool {
+  require not spelling.is_empty()
+
   last = spelling[spelling.size - 1]
   match key {
     :single('う') => last is 'o' | 'u'
