@@ -11,8 +11,15 @@ pub type Role =
   | punctuation  // may be left out of a query
   | separator    // may be left out of a query, or added to one between two characters
 
-// `end` is a byte offset in the text that the character came from.
-pub data Character { key: Key, role: Role, end: Size }
+// `end` is a byte offset in the text that the character came from. A compound, such as Ⅶ, ⑫ or ﬁ,
+// stands for several letters or digits. Its key alone doesn't say so, since Ǆ has the key of Ǳ.
+pub data Character { key: Key, role: Role, end: Size, is_compound: Bool = false }
+
+// Returns the letters and digits that a compound stands for, in lower case. Other characters have
+// none.
+pub fn Character.letters(self) -> [u8] {
+  if @is_compound and @key is :cluster(folded) { folded.bytes } else { [] }
+}
 
 pub fn split(text: Str) -> List<Character> {
   claim are_in_order(result) and offset_after(result, result.size) == text.size
@@ -25,7 +32,8 @@ pub fn split(text: Str) -> List<Character> {
     grapheme = graphemes.next() else panic("graphemes cover all of a text")
     end += grapheme.size
     key = key_of(grapheme)
-    characters.push(Character { key, role: role_of(key, first_char(grapheme)), end })
+    role = role_of(key, first_char(grapheme))
+    characters.push(Character { key, role, end, is_compound: is_compound(key, grapheme) })
   }
 
   characters
@@ -68,6 +76,20 @@ fn role_of(key: Key, first: Char) -> Role {
     or unicode.is_default_ignorable(first)
 
   if is_silent { :punctuation } else { :letter }
+}
+
+// Only what's invisible, such as the variation selector of an emoji, may follow a compound.
+fn is_compound(key: Key, grapheme: Str) -> Bool {
+  // The key rules out nearly every character, at no cost.
+  if not (key is :cluster(folded) and are_letters_or_digits(folded[..])) { return false }
+
+  size = first_char(grapheme).utf8_size()
+  are_letters_or_digits(unicode.nfkc(grapheme[..size]))
+    and grapheme[size..].chars.all(unicode.is_default_ignorable)
+}
+
+fn are_letters_or_digits(text: Str) -> Bool {
+  text.bytes.all(byte => byte.is_letter() or byte.is_digit())
 }
 
 fn key_of(grapheme: Str) -> Key {

@@ -99,6 +99,29 @@ test "whatever counts as the same as a separator is one" {
   }
 }
 
+fn letters_of(text: Str) -> List<Text> {
+  split(text).map(character => character.letters().utf8_lossy())
+}
+
+test "a compound has the letters and digits that it stands for" {
+  expect letters_of("Ⅶⅶ⑫ﬃ㎞™㎡Ǳ🆐") == ["vii", "vii", "12", "ffi", "km", "tm", "m2", "dz", "dj"]
+  expect letters_of("aⅤ①æß½㌔⑴℃㎍Ǆ北\r\n").all(letters => letters.is_empty())
+}
+
+test "a compound may have a variation selector, but no accent or other mark" {
+  expect letters_of("™\u{fe0f}Ⅶ\u{200d}") == ["tm", "vii"]
+  expect letters_of(each("ﬁ\u{301}", "Ǳ\u{30c}", "⑫\u{20dd}", "ℹ\u{200d}Ⓜ")) == [""]
+}
+
+test "a code point is a compound just if its NFKC is two or more letters and digits of ASCII" {
+  for code in chars_in(0, 0x1_ffff) {
+    form = unicode.nfkc("{code}")
+    is_covered =
+      form.size >= 2 and form.chars.all(part => part is 'A'..='Z' | 'a'..='z' | '0'..='9')
+    expect letters_of("{code}") == [if is_covered { form.lower_ascii() } else { "" }]
+  }
+}
+
 test "the characters of any text cover all of it" (text: Text) {
   characters = split(text)
   expect offset_after(characters, characters.size) == text.size
