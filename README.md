@@ -87,6 +87,11 @@ With `Table.new(romaji: true)` or `parse_table(text, romaji: true)`, kana can be
 - A reading can be shortened to any beginning of it: `z`, `zh` or `zhon` for zhong.
 - A match can start anywhere, and may pass over spaces, punctuation, symbols and ー, but not over letters or digits.
 - The query may have spaces, apostrophes and hyphens between characters. `xi'an` finds 西安, and not 先.
+- A title's character such as Ⅶ, ⑫, ﬃ, ㎞ or ™ can be typed as the letters and digits that it stands for, with no entry, and with romaji on or off. That covers each character whose compatibility form (NFKC) is two or more of A to Z, a to z and 0 to 9, and nothing else but a variation selector or another invisible mark. So it doesn't cover æ, ½ or ㌔.
+  - Its letters match as a title's own do. A query that would find the title spelled out finds this one, with the same completeness and rarity, so `final`, `f` and `inal` find ﬁnal, and `fnal` doesn't.
+  - Entries for the separate letters don't apply to it, and those for the character do. It can still be entered as itself, and a symbol such as ™ can still be passed over. The best match counts.
+  - It's one character in the ranking, and one piece. It's highlighted as a whole, even if only some of its letters were typed.
+  - A query's own characters aren't spelled out, so `Ⅶ` doesn't find VII.
 
 Results are ordered by these, each of which breaks the ties of the one before. Items that still tie stay in their order.
 1. More of the query's letters and digits are whole readings or the characters themselves.

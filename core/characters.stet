@@ -67,6 +67,10 @@ pub spec fn has_latin_letter(symbols: [Character]) -> Bool {
   any symbol in symbols { is_latin_letter(symbol.key) }
 }
 
+pub spec fn without_separators(query: [Character]) -> [Character] {
+  query.filter(symbol => symbol.role != :separator)
+}
+
 fn role_of(key: Key, first: Char) -> Role {
   if first.is_space() or is_joiner(key) { return :separator }
 

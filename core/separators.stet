@@ -1,6 +1,6 @@
 // Why a separator that stands for nothing never raises a score. This file is only here for its
 // proofs.
-import ./characters { Character }
+import ./characters { Character, without_separators }
 import ./lattice { Lattice }
 import ./routes
 import ./scores { exact, total_of }
@@ -32,10 +32,6 @@ proof fn best_is_no_worse(lattice: Lattice, query: [Character], start: Int, rout
     best is some(found)
       and not total_of(lattice.characters.size, query, start, route).is_above(exact(found.score))
   }
-}
-
-spec fn without_separators(query: [Character]) -> [Character] {
-  query.filter(symbol => symbol.role != :separator)
 }
 
 spec fn has_no_matched_separator(query: [Character], step: Step) -> Bool {

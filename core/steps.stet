@@ -1,12 +1,13 @@
 // The rules of matching: the steps by which a query can move through a text.
 import ./characters { Character, is_latin_letter }
+import ./compounds
 import ./graphs { Graph }
 import ./lattice { Lattice }
 import ./reading { Rarity, Reading }
 import ./spelling { Written }
 
 pub type Kind =
-  | itself     // the character was entered as it is
+  | itself     // the character was entered as it is, or as the letters that it stands for
   | full       // a whole reading was typed
   | shortened  // only the start of a reading was typed, such as its initial
   | separator  // a space, apostrophe or hyphen in the query, which stands for nothing in the text
@@ -41,8 +42,9 @@ pub spec fn is_step(lattice: Lattice, query: [Character], step: Step) -> Bool {
   }
 
   if step.kind == :itself {
-    is_same = text[at.character].key == query[at.symbol].key
-    return is_same and length == 1 and typed == 1 and step.rarity == 0
+    is_same = text[at.character].key == query[at.symbol].key and typed == 1
+    is_spelled = compounds.is_typed(text[at.character].letters(), query, at.symbol, step.end.symbol)
+    return (is_same or is_spelled) and length == 1 and step.rarity == 0
   }
 
   any reading in lattice.readings_from(at.character) {
@@ -104,6 +106,9 @@ pub inline fn steps_from(lattice: Lattice, query: [Character], at: Position) -> 
   character = lattice.characters.get(at.character) else return steps
   if character.key == symbol.key { steps.push(at.step(:itself, 1, 1)) }
   if character.role != :letter and at.symbol > 0 { steps.push(at.step(none, 1, 0)) }
+  if character.is_compound {
+    add_compound_steps(edit steps, query, at, character.letters())
+  }
 
   spec plain = steps
   readings = lattice.readings_at(at.character)
@@ -122,6 +127,29 @@ pub inline fn steps_from(lattice: Lattice, query: [Character], at: Position) -> 
   }
 
   steps
+}
+
+// Adds a step for each of a compound's letters that the query can go on from.
+fn add_compound_steps(edit steps: List<Step>, query: [Character], at: Position, letters: [u8]) {
+  proved require at.symbol < query.size
+  claim every step: Step {
+    steps.has(step)
+      == ((old steps).has(step)
+        or (at.enters(step) and compounds.is_typed(letters, query, at.symbol, step.end.symbol)))
+  }
+
+  for first in 0..letters.size {
+    end = compounds.end_of(letters, first, query, at.symbol) else continue
+    steps.push(at.step(:itself, 1, end - at.symbol))
+  }
+}
+
+// The step enters just the character at this position, with no reading.
+spec fn Position.enters(self, step: Step) -> Bool {
+  step.kind == :itself
+    and step.start == self
+    and step.end.character == @character + 1
+    and step.rarity == 0
 }
 
 // Adds a step for each beginning of the reading that the query has next.
