@@ -18,7 +18,7 @@ const sound_pairs: List<List<Text>> = [
 
 const words: List<Text> = ["甲", "乙", "丙\u{20dd}"]
 const separators: List<Text> = [" ", "'", "-"]
-const punctuation: List<Text> = ["·", "🇯🇵", "ー", "˙", ":"]
+const punctuation: List<Text> = ["·", "🇯🇵", "ー", "˙", ":", "㎙"]
 const optional: List<Text> = separators + punctuation
 const tones: List<Text> = ["3", "ˇ", "˙"]
 
@@ -46,6 +46,18 @@ table other_forms(plain: Str) -> List<Text> {
   "-"  => ["－", "﹣", "\u{2010}", "\u{2011}"]
   ":"  => ["："]
   "ー" => ["ｰ"]
+  "i"  => ["I", "ｉ", "í", "Ⅰ"]
+  "Ⅲ"  => ["ⅲ", "Ⅲ\u{fe0f}"]
+  else => []
+}
+
+// The letters and digits that a title's character stands for.
+table letters_of(character: Str) -> List<Text> {
+  "Ⅲ"  => ["i", "i", "i"]
+  "ﬁ"  => ["f", "i"]
+  "ﬃ"  => ["f", "f", "i"]
+  "㉝" => ["3", "3"]
+  "㎙" => ["f", "m"]
   else => []
 }
 
@@ -259,7 +271,23 @@ fn World.scores(self, at: Int, query: [Text], score: Score, has_begun: Bool) -> 
     scores += @scores(at + way.length, query[way.symbols.size..], with_way(score, way), true)
   }
 
+  // A match can start at any of a character's letters. However many are typed, it counts once.
+  letters = if at < @text.size { letters_of(@text[at]) } else { [] }
+  for first, letter in letters {
+    if letter != query[0] or (has_begun and first > 0) { continue }
+    entered = Score { ..score, unmatched: score.unmatched - 1 }
+    scores += @scores_among(at, letters[first..], query, entered)
+  }
+
   scores
+}
+
+// The same, for a match that has these letters of the character at `at` still before it.
+fn World.scores_among(self, at: Int, letters: [Text], query: [Text], score: Score) -> List<Score> {
+  if query.is_empty() or letters.is_empty() { return @scores(at + 1, query, score, true) }
+  if separators.has(query[0]) { return @scores_among(at, letters, query[1..], score) }
+  if query[0] != letters[0] { return [] }
+  @scores_among(at, letters[1..], query[1..], Score { ..score, complete: score.complete + 1 })
 }
 
 // Types a stretch of the text in a random mixture of the allowed ways.
@@ -297,6 +325,19 @@ fn World.check_pieces(self, query: [Text], text: [Text], keystrokes: [Text], fou
     expect @text[at..start].all(character => optional.has(character))
     if piece.kind == :separator {
       expect separators.has(symbols.join("")) and start == end
+    } else if piece.kind == :itself and symbols != @text[start..end] {
+      expect end == start + 1
+      letters = letters_of(@text[start]).join("")
+      run = symbols.filter(symbol => not separators.has(symbol)).join("")
+      expect match (typed == 0, typed + symbols.size == query.size) {
+        (true, true) => letters.contains(run)
+        (true, false) => letters.ends_with(run)
+        (false, true) => letters.starts_with(run)
+        (false, false) => letters == run
+      }
+
+      expect not run.is_empty()
+      score = with_way(score, Way { kind: :itself, symbols, length: 1, rarity: 0 })
     } else {
       fitting = @ways(start).filter(
         way => way.kind == piece.kind and way.symbols == symbols and way.length == end - start
@@ -514,6 +555,88 @@ test "separators at the start of a query count where a reading in kana has them"
   items = List.filled_by(30, _ => Item.new(table, some_of(edit rng, sounds + words, 0, 5).join("")))
   for _ in 0..4 {
     query = some_of(edit rng, separators, 1, 12) + some_of(edit rng, ["o", "n", "お"], 0, 2)
+    check_search(items, query.join(""), rng.below(items.size))
+  }
+}
+
+const compounds: List<Text> = ["Ⅲ", "ﬁ", "ﬃ", "㉝", "㎙"]
+const their_letters: List<Text> = ["f", "i", "m", "3"]
+
+// Its entries are for compounds and for their separate letters, and its readings have both.
+fn random_compound_world(edit rng: Rng) -> World {
+  sounds = some_of(edit rng, their_letters + ["-", "ん"], 2, 3) + some_of(edit rng, compounds, 1, 1)
+  var world = random_world(edit rng, sounds)
+  world.text = with_strays(edit rng, world.text, compounds, 3)
+  world
+}
+
+fn spelled_out(characters: [Text]) -> List<Text> {
+  characters.flat_map(each => if compounds.has(each) { letters_of(each) } else { [each] })
+}
+
+// Drops up to two symbols from each end.
+fn clipped(edit rng: Rng, symbols: [Text]) -> List<Text> {
+  kept = symbols.last_items(max(symbols.size - rng.below(3), 1))
+  copy kept.first_items(max(kept.size - rng.below(3), 1))
+}
+
+test "with compounds too, a query gets the best of all the ways that it matches" (seed: u64) {
+  var rng = random.new(seed)
+  has_romaji = rng.chance(0.2)
+  table = Table.new(has_romaji)
+  for _ in 0..5 {
+    var world = random_compound_world(edit rng)
+    if has_romaji { world.turn_romaji_on() }
+    text = written(edit rng, world.text)
+    item = world.item(edit rng, text, table)
+    for _ in 0..6 {
+      ways = world.random_ways(edit rng, _ => true)
+      typed =
+        ways.flat_map(way => if rng.chance(0.8) { spelled_out(way.symbols) } else { way.symbols })
+      var query = clipped(edit rng, typed)
+      if query.size > 0 and rng.chance(0.2) { _ = query.remove(rng.below(query.size)) }
+      query = with_strays(edit rng, query, separators + separators + their_letters, 3)
+      world.check_query(edit rng, query, text, item)
+    }
+  }
+}
+
+// This doesn't use the model's rules. A title's own letters say what the answer should be.
+test "a query finds a title as it would with the compounds spelled out" (seed: u64) {
+  var rng = random.new(seed)
+  table = readings.parse_table("甲 fi 70%\n甲 -m 40%\n乙 i\n乙 - 10%\n甲乙 if 90%")
+  symbols = their_letters + separators + ["甲", "乙", "·"]
+  for _ in 0..20 {
+    title = some_of(edit rng, compounds + compounds + symbols, 1, 5)
+    spelled = spelled_out(title)
+    (item, twin) = (Item.new(table, title.join("")), Item.new(table, spelled.join("")))
+    typed = clipped(edit rng, spelled).filter(_ => rng.chance(0.9))
+    query = with_strays(edit rng, typed, symbols + separators, 2).join("")
+    (found, expected) = (item.find(query), twin.find(query))
+    if title.has("㎙") {
+      // A symbol can be passed over too, which may give a better match.
+      if expected is some(other) { expect found is some(own) and merit(own) <= merit(other) }
+    } else {
+      expect found.map(merit) == expected.map(merit)
+    }
+  }
+}
+
+// The parts of a score's cost that don't count the title's characters.
+fn merit(found: Match) -> (Int, Int, Int, Int) {
+  (-found.score.complete, -found.score.marks, -found.score.joiners, found.score.rarity)
+}
+
+test "separators at the start of a query may fall inside a compound" (seed: u64) {
+  var rng = random.new(seed)
+  items = List.filled_by(30, _ => {
+    var world = random_compound_world(edit rng)
+    world.text = with_strays(edit rng, world.text, separators, 3)
+    world.item(edit rng, world.text)
+  })
+
+  for _ in 0..4 {
+    query = some_of(edit rng, separators, 1, 12) + some_of(edit rng, their_letters + ["-"], 0, 3)
     check_search(items, query.join(""), rng.below(items.size))
   }
 }
