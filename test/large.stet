@@ -75,6 +75,26 @@ fn time_to_search(items: [Item], query: Str) -> Duration {
   min(times[0], min(times[1], times[2]))
 }
 
+// Every other title ends in a numeral, and then each one is nothing but compounds.
+fn check_compounds(table: Table, items: [Item]) {
+  numbered = List.filled_by(title_count, i => {
+    Item.new(table, items[i].text + if i % 2 == 0 { "Ⅶ" } else { "" })
+  })
+
+  check("numbered titles", () => readings.search(numbered, "vii").size == title_count / 2)
+  check_lead("spaces and numerals", numbered[..20_000], " ".repeat(100))
+
+  numerals = List.filled(title_count, Item.new(table, "ⅡⅢⅣⅥⅦⅧⅨⅪⅫ⑫"))
+  check("only numerals", () => readings.search(numerals, "xii12").size == title_count)
+
+  long = Item.new(table, "ﬃⅧ".repeat(10_000) + "⑫")
+  check("a long text of compounds", () => long.find("viii12") is not none)
+
+  repeated = Item.new(table, "Ⅱ".repeat(1000))
+  check("a repeated numeral", () => repeated.find("i".repeat(2000))?.score.unmatched == 0)
+  check("spaces in a numeral", () => repeated.find("i{" ".repeat(2000)}x") is none)
+}
+
 fn main() {
   var rng = random.new(1)
   var table = large_table(edit rng)
@@ -100,6 +120,7 @@ fn main() {
   )
 
   check_leads(items)
+  check_compounds(table, items)
 
   // Each of these titles has a use for a separator, as one of its characters or in a reading.
   table.add("様", "-sama")
