@@ -49,6 +49,9 @@ pub fn end_of(letters: [u8], first: Size, query: [Character], start: Size) -> Si
 
   var done = first
   for at in start..query.size {
+    invariant done < letters.size and done == first + without_separators(query[start..at]).size
+    invariant come_at(letters, first, without_separators(query[start..at]))
+
     if query[at].role == :separator { continue }
     if query[at].key != :single(Char(letters[done])) { return none }
     done += 1

@@ -47,10 +47,15 @@ pub fn initials_never_win(
   not rival.score.beats(found.score)
 }
 
-// The first symbol of each step, so separators and the characters themselves stay as they are.
+// The first symbol of each reading. Separators, the characters themselves and the letters that they
+// stand for stay as they are.
 spec fn initials_of(query: [Character], route: [Step]) -> [Character] {
   last = route.last() else return []
-  initials_of(query, route[..route.size - 1]) + last.typed(query).first_items(1)
+  initials_of(query, route[..route.size - 1]) + initial_of(query, last)
+}
+
+spec fn initial_of(query: [Character], step: Step) -> [Character] {
+  if step.kind == :itself { step.typed(query) } else { step.typed(query).first_items(1) }
 }
 
 spec fn shortens_nothing(route: [Step]) -> Bool {
@@ -133,7 +138,7 @@ proof fn initial_offers_less(lattice: Lattice, query: [Character], step: Step) {
   spec full = step.typed(query)
   claim offers_less(
     lattice,
-    full.first_items(1),
+    initial_of(query, step),
     full,
     complete_in(query, step),
     marks_in(query, step),

@@ -159,14 +159,13 @@ proof fn route_can_be_padded(
   if route.last() is some(last) {
     spec earlier = route[..route.size - 1]
     route_can_be_padded(lattice, query, cut, start, earlier)
-    step_can_move(
-      lattice,
-      rest,
-      last,
-      query,
-      cut + last.start.symbol,
-      total_of(size, rest, start, earlier),
-    )
+    spec total = total_of(size, rest, start, earlier)
+    if last.types_letters(lattice, rest) {
+      prove last.start.symbol > 0 or earlier.is_empty()
+      letters_can_be_padded(lattice, query, cut, last, total)
+    } else {
+      step_can_move(lattice, rest, last, query, cut + last.start.symbol, total)
+    }
   } else {
     separators_are_free(lattice, query, start, 0, cut, starting_total(size, start))
   }
@@ -213,7 +212,13 @@ proof fn route_can_be_cut(
   if route.last() is some(last) {
     spec earlier = route[..route.size - 1]
     route_can_be_cut(lead, lattice, query, bounds, start, earlier)
-    step_can_be_cut(lead, lattice, query, bounds, last, total_of(size, query, start, earlier))
+    spec total = total_of(size, query, start, earlier)
+    if last.types_letters(lattice, query) {
+      prove last.start.symbol > 0 or earlier.is_empty()
+      letters_can_be_cut(lead, lattice, query, bounds, last, total)
+    } else {
+      step_can_be_cut(lead, lattice, query, bounds, last, total)
+    }
   } else {
     catches_up(lead, lattice, query, bounds, start, 0, 0, starting_total(size, start))
   }
@@ -228,7 +233,7 @@ proof fn step_can_be_cut(
   total: Total,
 ) {
   require lead.begins(query) and lead.is_shared_out(lattice, query, bounds, 0)
-  require is_step(lattice, query, step)
+  require is_step(lattice, query, step) and not step.types_letters(lattice, query)
   require keeps_up(lattice, query, bounds, step.start.character, step.start.symbol, total)
 
   spec end = step.end
@@ -301,6 +306,7 @@ proof fn step_has_a_stand_in(
   require lead.begins(query) and step.start.symbol < low <= high <= lead.size
   require lead.is_kept(lattice, query, step.start.character, low, high)
   require is_step(lattice, query, step) and step.kind is not none and step.kind != :separator
+  require not step.types_letters(lattice, query)
 
   spec key = query[step.start.symbol].key
   claim step.end.symbol == step.start.symbol + 1 and has_key(query, low, high, key)
@@ -334,7 +340,7 @@ proof fn step_can_move(
   require is_step(lattice, query, step)
     and symbol < other.size
     and symbol <= end <= other.size <= 1 << 48
-  require step.kind is not none or symbol > 0
+  require (step.kind is not none or symbol > 0) and not step.types_letters(lattice, query)
   require other[symbol..end] == typed or are_one_key(other[symbol..end], typed)
   require reaches(lattice, other, step.start.character, symbol, total)
 
@@ -364,6 +370,104 @@ proof fn step_can_move(
   }
 
   // So the step is allowed there too, and adds the same to the score.
+  prove is_step(lattice, other, moved) and total.plus(other, moved) == total.plus(query, step)
+  step_is_reached(lattice, other, moved, total)
+}
+
+// A step that begins inside a compound takes the separators that are put back.
+proof fn letters_can_be_padded(
+  lattice: Lattice,
+  query: [Character],
+  cut: Size,
+  step: Step,
+  total: Total,
+) {
+  require query.size <= 1 << 48 and are_separators(query, 0, cut)
+
+  spec rest = query[cut..]
+  spec at = step.start.character
+
+  require is_step(lattice, rest, step) and step.types_letters(lattice, rest)
+  require reaches(lattice, query, at, cut + step.start.symbol, total)
+  require step.start.symbol > 0 or total == starting_total(lattice.characters.size, at)
+
+  spec end = cut + step.end.symbol
+  claim reaches(lattice, query, step.end.character, end, total.plus(rest, step))
+
+  spec letters = lattice.characters[at].letters()
+  lead_is_no_letter(query, cut, step.end.symbol)
+  if compounds.is_typed(letters, query, cut + step.start.symbol, end) {
+    letters_can_move(lattice, rest, step, query, cut + step.start.symbol, end, total)
+  } else {
+    start_is_reached(lattice, query, at)
+    letters_can_move(lattice, rest, step, query, 0, end, total)
+  }
+}
+
+// A step that begins inside a compound has the whole lead, and any other comes after it.
+proof fn letters_can_be_cut(
+  lead: Lead,
+  lattice: Lattice,
+  query: [Character],
+  bounds: [Size],
+  step: Step,
+  total: Total,
+) {
+  spec at = step.start.character
+  spec symbol = step.start.symbol
+
+  require lead.begins(query) and lead.is_shared_out(lattice, query, bounds, 0)
+  require is_step(lattice, query, step) and step.types_letters(lattice, query)
+  require keeps_up(lattice, query, bounds, at, symbol, total)
+  require symbol > 0 or total == starting_total(lattice.characters.size, at)
+
+  spec end = step.end
+  spec after = total.plus(query, step)
+  claim keeps_up(lattice, query, bounds, end.character, end.symbol, after)
+
+  spec cut = bounds[0]
+  spec rest = query[cut..]
+  prove end.symbol > lead.size and (symbol == 0 or symbol >= lead.size)
+  if symbol == 0 {
+    lead_is_no_letter(query, cut, end.symbol - cut)
+    start_is_reached(lattice, rest, at)
+    letters_can_move(lattice, query, step, rest, 0, end.symbol - cut, total)
+  } else {
+    letters_can_move(lattice, query, step, rest, symbol - cut, end.symbol - cut, total)
+  }
+
+  catches_up(lead, lattice, query, bounds, end.character, end.symbol, end.symbol - cut, after)
+}
+
+proof fn lead_is_no_letter(query: [Character], cut: Size, count: Size) {
+  require are_separators(query, 0, cut) and cut + count <= query.size
+  claim without_separators(query[..cut + count]) == without_separators(query[cut..][..count])
+}
+
+// The same letters add the same to the score, whatever separators are among them.
+proof fn letters_can_move(
+  lattice: Lattice,
+  query: [Character],
+  step: Step,
+  other: [Character],
+  start: Size,
+  end: Size,
+  total: Total,
+) {
+  require is_step(lattice, query, step) and step.types_letters(lattice, query)
+  require compounds.is_typed(lattice.characters[step.start.character].letters(), other, start, end)
+  require without_separators(other[start..end]) == without_separators(step.typed(query))
+  require reaches(lattice, other, step.start.character, start, total)
+  claim reaches(lattice, other, step.end.character, end, total.plus(query, step))
+
+  spec moved = Step {
+    ..step,
+    start: Position { ..step.start, symbol: start },
+    end: Position { ..step.end, symbol: end },
+  }
+
+  scores.separators_are_not_counted(step.typed(query))
+  scores.separators_are_not_counted(moved.typed(other))
   prove is_step(lattice, other, moved) and total.plus(other, moved) == total.plus(query, step)
   step_is_reached(lattice, other, moved, total)
 }

@@ -1,6 +1,7 @@
 // The separators at the start of a query. They can be typed anywhere in any text, so each one costs
 // a step at every character. But a text has a use for few of them, and is ranked without the rest.
-import ./characters { Character, Key }
+import ./characters { Character, Key, without_separators }
+import ./compounds
 import ./lattice { Lattice }
 import ./reading { only_the_key_counts, spellings_begin_the_reading }
 import ./routes { Walk }

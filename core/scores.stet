@@ -1,5 +1,5 @@
 // What makes one match better than another.
-import ./characters { Character }
+import ./characters { Character, without_separators }
 import ./steps { Step }
 
 // The fields are compared in this order, and each only breaks the ties of those above it.
@@ -123,6 +123,11 @@ pub spec fn letters_in(symbols: [Character]) -> Int {
 
 pub spec fn punctuation_in(symbols: [Character]) -> Int {
   symbols.count(symbol => symbol.role == :punctuation)
+}
+
+pub proof fn separators_are_not_counted(symbols: [Character]) {
+  claim letters_in(without_separators(symbols)) == letters_in(symbols)
+  claim punctuation_in(without_separators(symbols)) == punctuation_in(symbols)
 }
 
 pub spec fn complete_in(query: [Character], step: Step) -> Int {

@@ -1,6 +1,7 @@
 // Why a separator that stands for nothing never raises a score. This file is only here for its
 // proofs.
 import ./characters { Character, without_separators }
+import ./compounds
 import ./lattice { Lattice }
 import ./routes
 import ./scores { exact, total_of }
@@ -15,7 +16,7 @@ pub fn separators_add_nothing(
   route: List<Step>,
 ) -> routes.Route? {
   proved require is_match(lattice, spaced, start, route) and bare == without_separators(spaced)
-  proved require every step in route { has_no_matched_separator(spaced, step) }
+  proved require every step in route { has_no_matched_separator(lattice, spaced, step) }
   claim result is some(found)
     and not total_of(lattice.characters.size, spaced, start, route).is_above(exact(found.score))
 
@@ -34,8 +35,11 @@ proof fn best_is_no_worse(lattice: Lattice, query: [Character], start: Int, rout
   }
 }
 
-spec fn has_no_matched_separator(query: [Character], step: Step) -> Bool {
-  step.kind == :separator or every symbol in step.typed(query) { symbol.role != :separator }
+// The separators that fall inside a compound stand for nothing either.
+spec fn has_no_matched_separator(lattice: Lattice, query: [Character], step: Step) -> Bool {
+  step.kind == :separator
+    or step.types_letters(lattice, query)
+    or every symbol in step.typed(query) { symbol.role != :separator }
 }
 
 // The same position, in the query without its separators.
@@ -70,7 +74,7 @@ proof fn bare_route_scores_the_same(
   route: [Step],
 ) {
   require is_route(lattice, query, start, route)
-  require every step in route { has_no_matched_separator(query, step) }
+  require every step in route { has_no_matched_separator(lattice, query, step) }
 
   spec size = lattice.characters.size
   spec total = total_of(size, query, start, route)
@@ -90,17 +94,43 @@ proof fn bare_route_scores_the_same(
   if route.last() is some(last) {
     bare_route_scores_the_same(lattice, query, start, route[..route.size - 1])
     bare_step_types_the_same(lattice, query, last)
+    scores.separators_are_not_counted(last.typed(query))
   }
 }
 
 proof fn bare_step_types_the_same(lattice: Lattice, query: [Character], step: Step) {
-  require is_step(lattice, query, step) and has_no_matched_separator(query, step)
+  require is_step(lattice, query, step) and has_no_matched_separator(lattice, query, step)
 
   spec from = bare_position(query, step.start).symbol
   spec to = bare_position(query, step.end).symbol
   spec bare = without_separators(query)
   claim to <= bare.size
-  claim to - from == if step.kind == :separator { 0 } else { step.end.symbol - step.start.symbol }
-  claim if step.kind != :separator { bare_step(query, step).typed(bare) == step.typed(query) }
+  claim to - from == without_separators(step.typed(query)).size
+  claim (to == from) == (step.kind == :separator or step.kind is none)
+  claim bare_step(query, step).typed(bare) == without_separators(step.typed(query))
   claim if is_kept(query, step) { is_step(lattice, bare, bare_step(query, step)) }
+
+  if step.types_letters(lattice, query) {
+    spec letters = lattice.characters[step.start.character].letters()
+    bare_letters_are_typed(letters, query, step.start.symbol, step.end.symbol)
+  }
+}
+
+proof fn bare_letters_are_typed(letters: [u8], query: [Character], start: Size, end: Size) {
+  require compounds.is_typed(letters, query, start, end)
+
+  spec bare = without_separators(query)
+  spec from = without_separators(query.first_items(start)).size
+  spec to = without_separators(query.first_items(end)).size
+  claim compounds.is_typed(letters, bare, from, to)
+
+  spec typed = without_separators(query[start..end])
+  prove from < to <= bare.size and bare[from..to] == typed
+  prove without_separators(bare[from..to]) == typed
+  prove bare[from].role != :separator and bare[to - 1].role != :separator
+  prove every first in 0..letters.size {
+    if compounds.is_typed_from(letters, first, query, start, end) {
+      compounds.is_typed_from(letters, first, bare, from, to)
+    }
+  }
 }

@@ -24,6 +24,13 @@ pub spec fn Step.typed(self, query: [Character]) -> [Character] {
   if @start.symbol <= @end.symbol <= query.size { query[@start.symbol..@end.symbol] } else { [] }
 }
 
+// The step types some of the letters that a compound stands for.
+pub spec fn Step.types_letters(self, lattice: Lattice, query: [Character]) -> Bool {
+  @kind == :itself
+    and lattice.characters.get(@start.character) is some(character)
+    and compounds.is_typed(character.letters(), query, @start.symbol, @end.symbol)
+}
+
 // Says which steps are allowed. The claims are written in terms of this.
 pub spec fn is_step(lattice: Lattice, query: [Character], step: Step) -> Bool {
   opaque
@@ -44,8 +51,7 @@ pub spec fn is_step(lattice: Lattice, query: [Character], step: Step) -> Bool {
 
   if step.kind == :itself {
     is_same = text[at.character].key == query[at.symbol].key and typed == 1
-    is_spelled = compounds.is_typed(text[at.character].letters(), query, at.symbol, step.end.symbol)
-    return (is_same or is_spelled) and length == 1 and step.rarity == 0
+    return (is_same or step.types_letters(lattice, query)) and length == 1 and step.rarity == 0
   }
 
   any reading in lattice.readings_from(at.character) {
