@@ -121,10 +121,11 @@ Proved, for every call that returns:
   - If none of a match's separators stands for anything in the text, the query without them scores at least as well.
 - **Search.** Each hit is its item's best match, and no item is listed twice. No hit comes after a worse one, and ties stay in order. There are at most `limit` hits, and an item that matches is only left out if that many rank above it. All of this holds however many separators the query starts with.
 - **Romaji.** All of the above holds with it on or off. For the same entries, added one at a time, turning it on never loses an item's match or lowers its score, and a query with no Latin letter matches the same items with the same scores.
+- **Characters such as Ⅶ.** All of the above holds for them too. A piece types an unbroken run of one's letters, and leaves some untyped only before the query's start or after its end. Allowing that never loses an item's match or lowers its score. That a title then matches as it would spelled out is only tested, by comparing the two.
 
 The proofs take three things as given, which are only tested:
-- How a text is split into characters, which of those count as the same, and which are letters, punctuation or separators. The tests try every capital letter, every Latin letter, the katakana from ァ to ヶ, the accents from U+0300 to U+036F, and all of full-width ASCII.
+- How a text is split into characters, which of those count as the same, which are letters, punctuation or separators, and which stand for several letters, and for which. The tests try every capital letter, every Latin letter, the katakana from ァ to ヶ, the accents from U+0300 to U+036F, all of full-width ASCII, and the compatibility form of every code point up to U+1FFFF.
 - How an entry or a table's text becomes a word and its readings: syllables, tones, ü and `u:`, which marks may be left off, commonness, comments, and which entries are refused.
 - Which spellings romaji gives: that each reading with kana gets them, the seven rules, what follows a syllable, and which syllables a title's kana make.
 
-tests/model.tests compares the package with a model that does list every combination, on tables, texts and queries in mixed case, width, accents and kana. The model has its own rules for romaji, on 19 kana of every kind. Speed is only tested too. Indexes and arithmetic are checked at run time.
+tests/model.tests compares the package with a model that does list every combination, on tables, texts and queries in mixed case, width, accents and kana. The model has its own rules for romaji, on 19 kana of every kind, and for five characters such as Ⅶ. Speed is only tested too. Indexes and arithmetic are checked at run time.

@@ -72,3 +72,12 @@ pub spec fn Lattice.adds_romaji_to(self, plain: Lattice) -> Bool {
     }
   }
 }
+
+// This is `plain`, except that none of the characters there is a compound.
+pub spec fn Lattice.adds_compounds_to(self, plain: Lattice) -> Bool {
+  identical(plain, Lattice { ..self, characters: plain.characters })
+    and plain.characters.size == @characters.size
+    and every i, character in @characters {
+      plain.characters[i] == Character { ..character, is_compound: false }
+    }
+}
