@@ -27,6 +27,5 @@ proof fn route_is_kept(
 
   if route.last() is some(last) {
     route_is_kept(plain, lattice, query, start, route[..route.size - 1])
-    prove is_step(lattice, query, last)
   }
 }

@@ -161,7 +161,6 @@ proof fn route_can_be_padded(
     route_can_be_padded(lattice, query, cut, start, earlier)
     spec total = total_of(size, rest, start, earlier)
     if last.types_letters(lattice, rest) {
-      prove last.start.symbol > 0 or earlier.is_empty()
       letters_can_be_padded(lattice, query, cut, last, total)
     } else {
       step_can_move(lattice, rest, last, query, cut + last.start.symbol, total)
@@ -214,7 +213,6 @@ proof fn route_can_be_cut(
     route_can_be_cut(lead, lattice, query, bounds, start, earlier)
     spec total = total_of(size, query, start, earlier)
     if last.types_letters(lattice, query) {
-      prove last.start.symbol > 0 or earlier.is_empty()
       letters_can_be_cut(lead, lattice, query, bounds, last, total)
     } else {
       step_can_be_cut(lead, lattice, query, bounds, last, total)
@@ -395,7 +393,6 @@ proof fn letters_can_be_padded(
   claim reaches(lattice, query, step.end.character, end, total.plus(rest, step))
 
   spec letters = lattice.characters[at].letters()
-  lead_is_no_letter(query, cut, step.end.symbol)
   if compounds.is_typed(letters, query, cut + step.start.symbol, end) {
     letters_can_move(lattice, rest, step, query, cut + step.start.symbol, end, total)
   } else {
@@ -429,19 +426,11 @@ proof fn letters_can_be_cut(
   spec rest = query[cut..]
   prove end.symbol > lead.size and (symbol == 0 or symbol >= lead.size)
   if symbol == 0 {
-    lead_is_no_letter(query, cut, end.symbol - cut)
     start_is_reached(lattice, rest, at)
     letters_can_move(lattice, query, step, rest, 0, end.symbol - cut, total)
   } else {
     letters_can_move(lattice, query, step, rest, symbol - cut, end.symbol - cut, total)
   }
-
-  catches_up(lead, lattice, query, bounds, end.character, end.symbol, end.symbol - cut, after)
-}
-
-proof fn lead_is_no_letter(query: [Character], cut: Size, count: Size) {
-  require are_separators(query, 0, cut) and cut + count <= query.size
-  claim without_separators(query[..cut + count]) == without_separators(query[cut..][..count])
 }
 
 // The same letters add the same to the score, whatever separators are among them.
@@ -468,7 +457,6 @@ proof fn letters_can_move(
 
   scores.separators_are_not_counted(step.typed(query))
   scores.separators_are_not_counted(moved.typed(other))
-  prove is_step(lattice, other, moved) and total.plus(other, moved) == total.plus(query, step)
   step_is_reached(lattice, other, moved, total)
 }
 

@@ -125,12 +125,5 @@ proof fn bare_letters_are_typed(letters: [u8], query: [Character], start: Size, 
   claim compounds.is_typed(letters, bare, from, to)
 
   spec typed = without_separators(query[start..end])
-  prove from < to <= bare.size and bare[from..to] == typed
   prove without_separators(bare[from..to]) == typed
-  prove bare[from].role != :separator and bare[to - 1].role != :separator
-  prove every first in 0..letters.size {
-    if compounds.is_typed_from(letters, first, query, start, end) {
-      compounds.is_typed_from(letters, first, bare, from, to)
-    }
-  }
 }
