@@ -1,5 +1,4 @@
 // The rules of matching: the steps by which a query can move through a text.
-import hint
 import ./characters { Character, is_latin_letter }
 import ./compounds
 import ./graphs { Graph }
@@ -113,10 +112,7 @@ pub inline fn steps_from(lattice: Lattice, query: [Character], at: Position) -> 
   character = lattice.characters.get(at.character) else return steps
   if character.key == symbol.key { steps.push(at.step(:itself, 1, 1)) }
   if character.role != :letter and at.symbol > 0 { steps.push(at.step(none, 1, 0)) }
-  if character.is_compound {
-    hint.cold_path()
-    add_compound_steps(edit steps, query, at, character.letters())
-  }
+  add_compound_steps(edit steps, query, at, character.letters())
 
   spec plain = steps
   readings = lattice.readings_at(at.character)
