@@ -16,3 +16,21 @@ Bugs, worst first. Each is fixed.
 Left for the owner, and since settled or mended:
 - The open questions in NOTES.md. The cases that they give were tried, and left as they are.
 - Separators at the start of a query are slow, since each is tried at every character of every item. A hundred spaces over 100,000 titles take 12 seconds, even with a `limit`. That's within README.md's bound, and a caller can trim the query. Doing it in the package would take a special case in the search, since each space needs a piece.
+
+## 2027-01-08, after romaji and characters such as Ⅶ
+Read the spec, the code and the claims, and called the package from another project. Compared 180,000 scores with a separate model of README.md's rules, on random tables, titles and queries that mix all of the common kana, separators and six characters such as Ⅶ. They all agreed. Also tried the case and compatibility forms of every code point to U+2FFFF, Latin letters of other shapes, each gap that README.md and NOTES.md name, a table given twice, 300,000 ties, syllables of 200 or more repeated kana, and 100,000 titles against 315,000 entries. Nothing panicked.
+
+Bugs, worst first. Neither is fixed.
+
+| Table, and text if it's another | Query | Right answer | What it did |
+|-|-|-|-|
+| `中 zhōnɡ`, `国 ɡuó` and `爸爸 bà bɑ`, with the ɡ (U+0261) and ɑ (U+0251) that textbooks print pinyin with | `zhong`, `guo` or `g`, `baba` | A match, since NOTES.md says that a Latin letter with a stroke or another variant shape counts as its plain letter | No match, and no error for the table. Rarer letters such as ɦ, ɫ and ꝁ aren't found by h, l and k either, though ɠ, ɛ and ł are found by g, e and l |
+| `太 tʽai`, with ʽ (U+02BD), one of the ways that Wade-Giles prints its apostrophe | `tai`, `t'ai` | A match, as with `tʻai`, since README.md says that an apostrophe may be left off, and that its form makes no difference | No match |
+
+Left for the owner:
+- **A numeral that's partly typed ties with the one that was meant.** This follows from the first open question in NOTES.md. Among `Rocky Ⅷ` and `Rocky Ⅶ`, in that order, `rockyvii` puts Ⅷ first, and with a limit of 1 it drops Ⅶ. With the titles spelled out, VII comes first. Likewise `di1` ties 第⑪卷 with 第①卷. Should a character that's typed in full rank higher?
+- **A table whose lines end in CR alone can lose entries with no error.** It's read as one line, so a comment hides all that follows it: `北 bei # x`, CR, `京 jing` loads, and `jing` finds nothing. Should such a table be read, or refused?
+- **Marks that look alike don't match.** `ハ～イ` (U+FF5E) doesn't find ハ〜イ (U+301C), though keyboards differ in which they type, and a query's punctuation can't be passed over. `it´s` doesn't find It's, `A−B` (U+2212) doesn't find A-B, and `tai` doesn't find the reading ``t`ai``.
+- **A spacing ゛ doesn't voice its kana.** Neither `ヴァ` nor `vaiorin` finds ウ゛ァイオリン, and `haka` finds は゛か where `baka` doesn't. The half-width ﾞ works.
+- **Some characters stop a match.** `top10` doesn't find Top 1️⃣0️⃣. As NOTES.md says, `bijna` doesn't find bĳ́na, with its accent on the ĳ, and `kokoro` doesn't find こゝろ without an entry.
+- **Separators at the end of a query are slow, even with a limit.** `k` and a hundred spaces took 5.5 seconds over those 100,000 titles, against 0.6 for `k` alone and 0.9 with the spaces first. That's within README.md's bound, and a caller can trim the query.
