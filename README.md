@@ -112,20 +112,20 @@ With a `limit`, a hundred spaces, apostrophes or hyphens at the start of a query
 
 ## What's proved, and what's tested
 Proved, for every call that returns:
-- **Table.** An entry adds its readings to its own word, takes none away, and changes no other word. One that's refused leaves the table as it was. An item gets the readings of every table word that's in it, and no others. With romaji on, a title's own syllables count as table words, and an entry's readings in romaji have its commonness.
+- **Table.** An entry adds its readings to its own word, takes none away, and changes no other word. One that's refused leaves the table as it was. An item gets the readings of every table word that's in it, and no others. Any reading in romaji that an entry gets has that entry's commonness.
 - **Matches.** Given those readings, no match is missed or made up, and the item gets the best one's score and pieces. Typing an item's own text finds it.
 - **Pieces.** They cover the query in order, with no gap or overlap. Each is an allowed way to type the characters that it points at, and no letter or digit of the text lies between two of them.
 - **Highlights.** They cover just the pieces' text, in order and with neighbors joined, and begin and end between characters. There's at least one, unless the query is only separators (spaces, apostrophes and hyphens). `marked` returns the text with your marks around each.
 - **Initials.** On any one item, a query that can match with nothing shortened scores above every query with fewer letters and digits, or with as many and less punctuation. No separators in either change that. So `aoino` beats `a o i n`, and `きー` beats `き`.
-  - Initials that leave off only an apostrophe or a hyphen, as `n` does for `n'`, don't score higher if both queries have the same separators. They can if one of those separators is also in a reading of the item, as NOTES.md shows. With romaji, that includes the apostrophe of n' and the hyphen for ー.
+  - Initials may leave off only an apostrophe or a hyphen, as `n` does for `n'`. If the rest of the query is the same, they don't score higher, unless it has another separator that could also be part of one of the item's readings. So `n-a` can beat `n'-a`, as NOTES.md shows. With romaji, those readings include n' for ん and a hyphen for ー.
   - If none of a match's separators stands for anything in the text, the query without them scores at least as well.
 - **Search.** Each hit is its item's best match, and no item is listed twice. No hit comes after a worse one, and ties stay in order. There are at most `limit` hits, and an item that matches is only left out if that many rank above it. All of this holds however many separators the query starts with.
-- **Romaji.** All of the above holds with it on or off. For the same entries, added one at a time, turning it on never loses an item's match or lowers its score, and a query with no Latin letter matches the same items with the same scores.
-- **Characters such as Ⅶ.** All of the above holds for them too. A piece types an unbroken run of one's letters, and leaves some untyped only before the query's start or after its end. Allowing that never loses an item's match or lowers its score. That a title then matches as it would spelled out is only tested, by comparing the two.
+- **Romaji.** All of the above holds with it on or off. Turning it on never loses an item's match or lowers its score, and a query with no Latin letter matches the same items with the same scores. That's proved for a table that's made with `add`, and not for `parse_table`, which calls it.
+- **Characters such as Ⅶ.** All of the above holds for them too. A match may begin or end partway through such a character, but skips none of its letters in between. Letting it be typed as its letters never loses an item's match or lowers its score. That a title then matches as it would spelled out is only tested, by comparing the two.
 
 The proofs take three things as given, which are only tested:
-- How a text is split into characters, which of those count as the same, which are letters, punctuation or separators, and which stand for several letters, and for which. The tests try every capital letter, every Latin letter, the katakana from ァ to ヶ, the accents from U+0300 to U+036F, all of full-width ASCII, and the compatibility form of every code point up to U+1FFFF.
+- How a text is split into characters, which of those count as the same, which are letters, punctuation or separators, and which stand for several letters, and for which. The tests try every capital letter, every Latin letter, the katakana from ァ to ヶ, the accents from U+0300 to U+036F, all of full-width ASCII, and the compatibility form of every code point up to U+1FFFF. But they take the plain form of a letter such as đ from the same library as the code does, so they miss those that it doesn't know. Pinyin's ɑ and ɡ don't count as a and g today, nor ʽ as an apostrophe (see REVIEWS.md).
 - How an entry or a table's text becomes a word and its readings: syllables, tones, ü and `u:`, which marks may be left off, commonness, comments, and which entries are refused.
-- Which spellings romaji gives: that each reading with kana gets them, the seven rules, what follows a syllable, and which syllables a title's kana make.
+- Which spellings romaji gives: that each reading with kana gets them, the seven rules, what follows a syllable, and the syllables that a title's own kana make, which the proofs treat as table words.
 
-tests/model.tests compares the package with a model that does list every combination, on tables, texts and queries in mixed case, width, accents and kana. The model has its own rules for romaji, on 19 kana of every kind, and for five characters such as Ⅶ. Speed is only tested too. Indexes and arithmetic are checked at run time.
+tests/model.tests compares the package with a model that does list every combination, on tables, texts and queries in mixed case, width, accents and kana. The model has its own rules for romaji, on 19 kana of every kind, and for five characters such as Ⅶ. Speed is only tested too. It isn't proved that a call never panics: indexes and arithmetic are checked at run time.
