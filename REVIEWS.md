@@ -34,3 +34,21 @@ Left for the owner:
 - **A spacing ゛ doesn't voice its kana.** Neither `ヴァ` nor `vaiorin` finds ウ゛ァイオリン, and `haka` finds は゛か where `baka` doesn't. The half-width ﾞ works.
 - **Some characters stop a match.** `top10` doesn't find Top 1️⃣0️⃣. As NOTES.md says, `bijna` doesn't find bĳ́na, with its accent on the ĳ, and `kokoro` doesn't find こゝろ without an entry.
 - **Separators at the end of a query are slow, even with a limit.** `k` and a hundred spaces took 5.5 seconds over those 100,000 titles, against 0.6 for `k` alone and 0.9 with the spaces first. That's within README.md's bound, and a caller can trim the query.
+
+## 2027-01-08, a second look at the same code
+The last review compared scores, so this one checked the rest of an answer, through a caller in another project. It built 12,000 queries from known answers, with words, bars, romaji, emoji and characters such as Ⅶ. Each found its title, and its pieces, highlights, `unmatched` and `leading` agreed with each other and cut no character. A limit kept just the first hits, and stopping a query early lost none. No score changed with the query's case, width or kana, or with the table shuffled, doubled and in NFD. Also tried README.md's example, the demo, 32 tasks searching the same items, a text of a million characters, runs of 80,000 accents, flags or joiners, a word and a reading of that length, and text as it's pasted from the web or a PDF. Nothing panicked. README.md's times held for 100,000 titles of kana, and for 1,000 repeated characters. Only contrived tables were slow: ten characters that each read as お 200 times took 3 seconds against 2,000 keystrokes, and an entry given 80,000 times took 4 over 100 titles.
+
+Bugs, worst first. None is fixed, and the last review's two are still there.
+
+| Table, and text if it's another | Query | Right answer | What it did |
+|-|-|-|-|
+| `東京 とう きょう` with romaji on, on `東京ﾟ･*:.｡`, `ありがとうﾟ+.` and `Loveﾟ+.`, where the half-width ﾟ (U+FF9F) is a decoration | `東京` or `tokyo`, `ありがとう` or `arigatou`, `love` | A match, since these are the title's own characters and readings, and README.md says that width makes no difference. Each query finds its title in full width, as in `東京゜・＊：．。` | No match. Likewise `д` finds (゜Д゜) but not (ﾟДﾟ) |
+| Three files joined, each with a byte order mark, and the middle one otherwise empty: U+FEFF, `北 bei`, LF, U+FEFF twice, `京 jing`. The text is 北京 | `jing` | A match, as when the empty file is left out | The entry was lost, with no error |
+| No entries, on three titles: the emoji flags of Scotland, Wales and England, in that order, each followed by ` Cup` | England's flag (U+1F3F4, the tags for `gbeng`, U+E007F) | Only the third, since a person sees three different characters, as with 🇯🇵 and 🇯🇲, and NOTES.md's rule 5 says that nothing else finds an item | All three tied, and a limit of 1 returned only Scotland. It finds a plain 🏴 too |
+
+Left for the owner:
+- **An entry for Ⅰ, Ⅴ or Ⅹ applies to every i, v or x.** With `Ⅰ one` and `Ⅹ ten`, `ten` puts `[X]box` above `[Ten]nis Club`, and `one` puts `L[i]ve` above `St[one] Age`. An entry for Ⅶ stays with Ⅶ, so someone who gives all the numerals their readings wouldn't expect it. Likewise `① まる` applies to each 1, and `² jijou` to each 2. README.md's list of what makes no difference doesn't have these forms. Should their entries be kept apart?
+- **An invisible mark in a table spoils its entry, with no error.** Text that's pasted from the web often has one. With U+200E after the word of `北 bei`, or U+200B before the reading of `京 jing`, neither reading finds anything. After the reading of `大 da`, it makes `da` score as shortened. In a title, U+200B inside 今日 hides the word's reading, and a query that ends in U+200E finds no title that lacks it. Should such marks be ignored everywhere?
+- **Some slips in a table load with no error.** `行 xing,hang` and `长 chang/zhang` are each one reading, so `hang` and `zhang` find nothing, and `xing` scores as shortened. A comment with no space before it joins the reading, as README.md implies: with `今日 kyou 90%#x`, `kyou` gives `[今]日`. Should these be refused, as a bare number is?
+- **A radical that stands for a character can be passed over.** Text from a PDF often has ⽂ (U+2F42) for 文. It's found as 文 is, but it's also a symbol, so `zhongxue` finds 中⽂学 and not 中文学, and `ac` finds AⒷC. Other radicals aren't found as their characters: neither `xian` nor `西安` finds ⻄安 (U+2EC4).
+- **Only some numbers in circles or brackets can be typed.** `di1juan` finds neither 第❶卷 nor 第⑴卷, and `di12juan` doesn't find 第⓬卷. They can't be passed over either. The ticket's rule leaves them out.
