@@ -75,15 +75,57 @@ test "other characters that stand for several still need entries" {
 
 test "a match may begin or end among the letters, and highlights the whole character" {
   (text, query, marked, complete, unmatched, leading) = each(
-    ("Rocky Ⅶ", "rockyv", "[Rocky] [Ⅶ]", 6, 1, 0),
-    ("Rocky Ⅶ", "vi", "Rocky [Ⅶ]", 2, 6, 6),
-    ("ﬁnal", "inal", "[ﬁnal]", 4, 0, 0),
-    ("5㎉", "ca", "5[㎉]", 2, 1, 1),
-    ("第⑫⑬卷", "21", "第[⑫⑬]卷", 2, 2, 1),
+    ("Rocky Ⅶ", "rockyv", "[Rocky] [Ⅶ]", 6, 2, 0),
+    ("Rocky Ⅶ", "vi", "Rocky [Ⅶ]", 2, 7, 6),
+    ("ﬁnal", "inal", "[ﬁnal]", 4, 1, 0),
+    ("5㎉", "ca", "5[㎉]", 2, 2, 1),
+    ("第⑫⑬卷", "21", "第[⑫⑬]卷", 2, 4, 1),
   )
 
   expect shown(item(text), query) == marked
   expect score(item(text), query) == Score { complete, rarity: 0, unmatched, leading }
+}
+
+// Each hit is shown with the number of characters that it leaves unmatched.
+fn ranked(items: [Item], query: Str, limit: Size? = none) -> List<Text> {
+  search(items, query, limit).map(hit => {
+    "{items[hit.index].marked(hit.found)} {hit.found.score.unmatched}"
+  })
+}
+
+test "the sequel that was typed comes first" {
+  rockies = ["Rocky Ⅷ", "Rocky Ⅶ"].map(text => item(text))
+  expect ranked(rockies, "rockyvii") == ["[Rocky] [Ⅶ] 1", "[Rocky] [Ⅷ] 2"]
+  expect ranked(rockies, "rockyvii", 1) == ["[Rocky] [Ⅶ] 1"]
+
+  quests = ["Ⅷ", "Ⅶ", "Ⅵ", "Ⅴ"].map(number => item("ドラゴンクエスト{number}", romaji: true))
+  expect ranked(quests, "kuesuto v") == [
+    "ドラゴン[クエストⅤ] 4",
+    "ドラゴン[クエストⅧ] 5",
+    "ドラゴン[クエストⅦ] 5",
+    "ドラゴン[クエストⅥ] 5",
+  ]
+
+  scores = search(quests, "kuesuto v").map(hit => hit.found.score)
+  expect scores.all(each => each.complete == 8 and each.leading == 4)
+  expect ranked(quests, "kuesuto vii", 1) == ["ドラゴン[クエストⅦ] 4"]
+}
+
+test "the volume that was typed comes first" {
+  volumes = ["第⑫卷", "第①卷"].map(text => item(text, "第 di\n卷 juan"))
+  expect ranked(volumes, "di1") == ["[第①]卷 1", "[第⑫]卷 2"]
+  expect ranked(volumes, "di12juan") == ["[第⑫卷] 0"]
+}
+
+test "a character is unmatched once, whichever of its letters are left off" {
+  expect shown(item("Ⅷ"), "i") == "[Ⅷ]"
+  for query in ["v", "i", "-i-"] {
+    expect score(item("Ⅷ"), query) == Score { complete: 1, rarity: 0, unmatched: 1, leading: 0 }
+  }
+}
+
+test "a character is matched by all of its letters, or by a shortened reading" {
+  expect ranked([item("Ⅶ", "Ⅶ seven")], each("v i i", "s", "Ⅶ")) == ["[Ⅶ] 0"]
 }
 
 // Each piece is shown as its kind, its part of the query and its part of the text.
