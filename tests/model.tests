@@ -271,23 +271,35 @@ fn World.scores(self, at: Int, query: [Text], score: Score, has_begun: Bool) -> 
     scores += @scores(at + way.length, query[way.symbols.size..], with_way(score, way), true)
   }
 
-  // A match can start at any of a character's letters. However many are typed, it counts once.
+  // A match can start at any of a character's letters.
   letters = if at < @text.size { letters_of(@text[at]) } else { [] }
   for first, letter in letters {
     if letter != query[0] or (has_begun and first > 0) { continue }
-    entered = Score { ..score, unmatched: score.unmatched - 1 }
-    scores += @scores_among(at, letters[first..], query, entered)
+    scores += @scores_among(at, letters[first..], query, score, first == 0)
   }
 
   scores
 }
 
-// The same, for a match that has these letters of the character at `at` still before it.
-fn World.scores_among(self, at: Int, letters: [Text], query: [Text], score: Score) -> List<Score> {
+// The same, for a match that has these letters of the character at `at` still before it. The
+// character is only matched if neither its start nor its end is left off.
+fn World.scores_among(
+  self,
+  at: Int,
+  letters: [Text],
+  query: [Text],
+  take score: Score,
+  has_start: Bool,
+) -> List<Score> {
+  if has_start and letters.is_empty() { score.unmatched -= 1 }
   if query.is_empty() or letters.is_empty() { return @scores(at + 1, query, score, true) }
-  if separators.has(query[0]) { return @scores_among(at, letters, query[1..], score) }
+  if separators.has(query[0]) {
+    return @scores_among(at, letters, query[1..], score, has_start)
+  }
+
   if query[0] != letters[0] { return [] }
-  @scores_among(at, letters[1..], query[1..], Score { ..score, complete: score.complete + 1 })
+  score.complete += 1
+  @scores_among(at, letters[1..], query[1..], score, has_start)
 }
 
 // Types a stretch of the text in a random mixture of the allowed ways.
@@ -338,6 +350,7 @@ fn World.check_pieces(self, query: [Text], text: [Text], keystrokes: [Text], fou
 
       expect not run.is_empty()
       score = with_way(score, Way { kind: :itself, symbols, length: 1, rarity: 0 })
+      if run != letters { score.unmatched += 1 }
     } else {
       fitting = @ways(start).filter(
         way => way.kind == piece.kind and way.symbols == symbols and way.length == end - start
