@@ -1,8 +1,7 @@
 # Notes
 
 ## Open questions
-- **What's highlighted when only some of a character's letters are typed?** The ticket asks for just those letters, but a highlight never cuts through a character, and that rule wins. So `inal` gives `[ﬁnal]` and `vi` gives `[Ⅶ]`, and the character counts as matched.
-- **Does a variation selector stop a character from being typed as its letters?** NFKC keeps the selector, but it makes no difference anywhere else, so `tm` finds the emoji ™️ too. An accent does stop it, since the form of Ǆ, or of ﬁ with an accent, isn't only A to Z.
+None.
 
 ## Rules that must always hold
 1. Every symbol that I type is accounted for by exactly one matched piece, in order.
@@ -23,6 +22,7 @@
 16. A syllable of 200 kana is added, prepared and matched within a second, however many spellings it has. A query over 100,000 ordinary titles of ten kana takes under half a second. Titles of one kana repeated may take longer.
 17. A query that would find a title with its Ⅶ, ⑫ or ﬁ spelled out finds the title, with the same completeness and rarity, unless it has a better match. Entries for the separate letters are the exception.
 18. Typing a character as its letters only adds matches, so it never loses one or lowers an item's score. Titles with no such character get the same answers as without that rule, as fast.
+19. Where two matches differ only in that one types all of a character's letters and the other just some, the first ranks higher.
 
 ## Other rules
 - Where each reading is one letter, or only an apostrophe or a hyphen is left off, both queries are full readings, and needn't tie. So `a o` beats `ao` on "あ お", and `n-a` can beat `n'-a` on a text that also has a commoner reading `n-`.
@@ -32,6 +32,7 @@
 - An empty query, or one of only spaces, apostrophes and hyphens, matches every item. The usual ranking applies, so short items come first.
 - A space, apostrophe or hyphen that stands for nothing in the text is a piece of its own, with no highlight, and adds nothing to the score. If the next character's reading begins with that mark, as `-san` does, it may match that character instead.
 - A character that's typed as its letters is one piece, of kind `itself`. A separator that falls inside the character is part of that piece, as on Ⅶ in `v i i`, `-ii` and `vi-`, and still adds nothing to the score.
+- A variation selector doesn't stop a character from being typed as its letters, so `tm` finds the emoji ™️. An accent does, as on Ǆ.
 - A word's entry adds readings and takes none away, so `yinxing` still finds 银行, with a lower score. Where two entries give the same reading, the commoner one counts.
 - A word's syllables apply wherever the whole word is in the text. A query may use just some of them, or mix them with other readings.
 - A reading's digits are tone numbers unless one of them comes first or two come together, as in `3d` and `akb48`. So `mp` counts as all of `mp3`. A tone number that's typed has to be the right one, after the whole syllable.

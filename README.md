@@ -90,7 +90,7 @@ With `Table.new(romaji: true)` or `parse_table(text, romaji: true)`, kana can be
 - A title's character such as Ⅶ, ⑫, ﬃ, ㎞ or ™ can be typed as the letters and digits that it stands for, with no entry, and with romaji on or off. That covers each character whose compatibility form (NFKC) is two or more of A to Z, a to z and 0 to 9, and nothing else but a variation selector or another invisible mark. So it doesn't cover æ, ½ or ㌔.
   - Its letters match as a title's own do. A query that would find the title spelled out finds this one, with the same completeness and rarity, so `final`, `f` and `inal` find ﬁnal, and `fnal` doesn't.
   - Entries for the separate letters don't apply to it, and those for the character do. It can still be entered as itself, and a symbol such as ™ can still be passed over. The best match counts.
-  - It's one character in the ranking, and one piece. It's highlighted as a whole, even if only some of its letters were typed.
+  - It's one character in the ranking, and one piece. It's highlighted as a whole, even if only some of its letters were typed. But then it counts as one character left unmatched, so `rockyvii` puts Rocky Ⅶ before Rocky Ⅷ.
   - A query's own characters aren't spelled out, so `Ⅶ` doesn't find VII.
 
 Results are ordered by these, each of which breaks the ties of the one before. Items that still tie stay in their order.
@@ -98,7 +98,7 @@ Results are ordered by these, each of which breaks the ties of the one before. I
 2. More of its punctuation is, apart from spaces, apostrophes and hyphens.
 3. More of its apostrophes and hyphens are part of a whole reading, as in `kin'en`.
 4. The readings are commoner: the sum of 100 minus each one's commonness is less. Each syllable of a word counts as a reading.
-5. Fewer of the item's characters are left unmatched.
+5. Fewer of the item's characters are left unmatched. A shortened reading matches its characters, but only some of the letters of one such as Ⅷ don't.
 6. The match starts earlier.
 
 ## Speed
@@ -121,7 +121,7 @@ Proved, for every call that returns:
   - If none of a match's separators stands for anything in the text, the query without them scores at least as well.
 - **Search.** Each hit is its item's best match, and no item is listed twice. No hit comes after a worse one, and ties stay in order. There are at most `limit` hits, and an item that matches is only left out if that many rank above it. All of this holds however many separators the query starts with.
 - **Romaji.** All of the above holds with it on or off. Turning it on never loses an item's match or lowers its score, and a query with no Latin letter matches the same items with the same scores. That's proved for a table that's made with `add`, and not for `parse_table`, which calls it.
-- **Characters such as Ⅶ.** All of the above holds for them too. A match may begin or end partway through such a character, but skips none of its letters in between. Letting it be typed as its letters never loses an item's match or lowers its score. That a title then matches as it would spelled out is only tested, by comparing the two.
+- **Characters such as Ⅶ.** All of the above holds for them too. A match may begin or end partway through such a character, but skips none of its letters in between. Letting it be typed as its letters never loses an item's match or lowers its score. If some of its letters are left off, it counts as one character unmatched, and every other character in a piece counts as matched. So where a query matches two titles of one length in the same way, except that it has all of a character's letters in one and just some in the other, the first match ranks higher. That a title matches as it would spelled out is only tested, by comparing the two.
 
 The proofs take three things as given, which are only tested:
 - How a text is split into characters, which of those count as the same, which are letters, punctuation or separators, and which stand for several letters, and for which. The tests try every capital letter, every Latin letter, the katakana from ァ to ヶ, the accents from U+0300 to U+036F, all of full-width ASCII, and the compatibility form of every code point up to U+1FFFF. But they take the plain form of a letter such as đ from the same library as the code does, so they miss those that it doesn't know. Pinyin's ɑ and ɡ don't count as a and g today, nor ʽ as an apostrophe (see REVIEWS.md).

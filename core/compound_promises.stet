@@ -34,11 +34,11 @@ proof fn route_is_kept(
 
 // The step enters a compound, but neither as itself nor with as many letters as it has.
 spec fn leaves_letters_off(lattice: Lattice, query: [Character], step: Step) -> Bool {
-  typed = without_separators(step.typed(query))
+  typed = step.typed(query)
   step.kind == :itself
     and lattice.characters.get(step.start.character) is some(character)
-    and query.get(step.start.symbol)?.key != character.key
-    and typed.size < character.letters().size
+    and not (typed.size == 1 and typed[0].key == character.key)
+    and without_separators(typed).size < character.letters().size
 }
 
 // How many characters the route's pieces stand for, apart from those with letters left off.

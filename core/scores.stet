@@ -15,7 +15,8 @@ pub data Score {
   joiners: Int = 0,
   // The sum of 100 minus the commonness of each reading that was used. Less is better.
   rarity: Int,
-  // The characters of the text that weren't matched. Fewer is better.
+  // The characters of the text that weren't matched, including any that was typed as only some of
+  // its letters, as Ⅷ is by "vii". Fewer is better.
   unmatched: Int,
   // The characters of the text that come before the match. Fewer is better.
   leading: Int,
@@ -59,7 +60,7 @@ pub fn after(take score: Score, query: [Character], step: Step) -> Score {
   }
 
   score.rarity += step.rarity
-  score.unmatched -= step.end.character - step.start.character
+  if not step.is_partial { score.unmatched -= step.end.character - step.start.character }
   score
 }
 
@@ -103,7 +104,8 @@ pub spec fn Total.plus(self, query: [Character], step: Step) -> Total {
     marks: @marks + marks_in(query, step),
     joiners: @joiners + joiners_in(query, step),
     rarity: @rarity + step.rarity,
-    unmatched: @unmatched + step.start.character - step.end.character,
+    unmatched: @unmatched
+      - if step.is_partial { 0 } else { step.end.character - step.start.character },
     leading: @leading,
   }
 }

@@ -1,5 +1,5 @@
 // The rules of matching: the steps by which a query can move through a text.
-import ./characters { Character, is_latin_letter }
+import ./characters { Character, is_latin_letter, without_separators }
 import ./compounds
 import ./graphs { Graph }
 import ./lattice { Lattice }
@@ -16,18 +16,30 @@ pub type Kind =
 pub data Position { character: Size, symbol: Size }
 
 // A step with no kind passes over a space or punctuation in the text, and uses none of the query.
-pub data Step { kind: Kind?, start: Position, end: Position, rarity: Rarity }
+// A partial one types only some of the letters that a compound stands for.
+pub data Step {
+  kind: Kind?,
+  start: Position,
+  end: Position,
+  rarity: Rarity,
+  is_partial: Bool = false,
+}
 
 // The symbols of the query that a step uses.
 pub spec fn Step.typed(self, query: [Character]) -> [Character] {
   if @start.symbol <= @end.symbol <= query.size { query[@start.symbol..@end.symbol] } else { [] }
 }
 
-// The step types some of the letters that a compound stands for.
+// The step types some or all of the letters that a compound stands for.
 pub spec fn Step.types_letters(self, lattice: Lattice, query: [Character]) -> Bool {
   @kind == :itself
     and lattice.characters.get(@start.character) is some(character)
-    and compounds.is_typed(character.letters(), query, @start.symbol, @end.symbol)
+    and @types_among(character.letters(), query)
+}
+
+spec fn Step.types_among(self, letters: [u8], query: [Character]) -> Bool {
+  compounds.is_typed(letters, query, @start.symbol, @end.symbol)
+    and @is_partial == (without_separators(@typed(query)).size < letters.size)
 }
 
 // Says which steps are allowed. The claims are written in terms of this.
@@ -38,6 +50,7 @@ pub spec fn is_step(lattice: Lattice, query: [Character], step: Step) -> Bool {
   length = step.end.character - at.character
   typed = step.end.symbol - at.symbol
   if at.symbol >= query.size { return false }
+  if step.is_partial and not step.types_letters(lattice, query) { return false }
   if step.kind == :separator {
     return query[at.symbol].role == :separator and length == 0 and typed == 1 and step.rarity == 0
   }
@@ -97,6 +110,7 @@ spec fn types_reading(lattice: Lattice, query: [Character], step: Step, reading:
     and step.kind == kind
     and step.end.character == step.start.character + reading.length
     and step.rarity == reading.rarity
+    and not step.is_partial
 }
 
 // Returns every step that can be taken from a position.
@@ -138,13 +152,13 @@ fn add_compound_steps(edit steps: List<Step>, query: [Character], at: Position, 
   proved require at.symbol < query.size
   claim every step: Step {
     steps.has(step)
-      == ((old steps).has(step)
-        or (at.enters(step) and compounds.is_typed(letters, query, at.symbol, step.end.symbol)))
+      == ((old steps).has(step) or (at.enters(step) and step.types_among(letters, query)))
   }
 
   for first in 0..letters.size {
     end = compounds.end_of(letters, first, query, at.symbol) else continue
-    steps.push(at.step(:itself, 1, end - at.symbol))
+    is_partial = query[at.symbol..end].count(symbol => symbol.role != :separator) < letters.size
+    steps.push(Step { ..at.step(:itself, 1, end - at.symbol), is_partial })
   }
 }
 
