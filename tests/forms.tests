@@ -1,5 +1,7 @@
 // Tables, titles and queries as they're printed in books or pasted from the web.
+import random { Rng }
 import readings { Item, Score, parse_table }
+import unicode
 
 fn item(text: Str, lines: Str = "", romaji: Bool = false) -> Item {
   Item.new(parse_table(lines, romaji), text)
@@ -18,4 +20,42 @@ test "pinyin from a textbook is typed with plain keys" {
 test "a title or a query may have a textbook's letters" {
   expect shown(item("bɑɡ"), "bag") == "[bɑɡ]"
   expect shown(item("BAG"), "bɑɡ") == "[BAG]"
+}
+
+fn one_of(edit rng: Rng, choices: [Text]) -> Text { choices[rng.below(choices.size)] }
+
+// Each way that pinyin prints the letter of a key. This asks no library what a letter is built on.
+table shapes_of(key: Char) -> List<Text> {
+  'a'  => ["a", "ɑ"]
+  'e'  => ["e", "ê"]
+  'g'  => ["g", "ɡ"]
+  'u'  => ["u", "ü"]
+  else => ["{key}"]
+}
+
+const tone_marks: List<Text> = ["", "\u{304}", "\u{301}", "\u{30c}", "\u{300}"]
+
+fn as_printed(edit rng: Rng, keys: Str) -> Text {
+  var printed = ""
+  for key in keys.chars {
+    letter = one_of(edit rng, shapes_of(key)) + one_of(edit rng, tone_marks)
+    cased = if rng.chance(0.3) { unicode.upper(letter) } else { letter }
+    printed.add(if rng.chance(0.5) { unicode.nfc(cased) } else { cased })
+  }
+
+  printed
+}
+
+test "however pinyin is printed, it matches as its plain letters do" (seed: u64) {
+  var rng = random.new(seed)
+  for key in "abcdefghijklmnopqrstuvwxyz".chars {
+    plain = "{key}" + one_of(edit rng, ["", "ang", "eng", "ing", "ong", "uai"])
+    reading = as_printed(edit rng, plain)
+    title = as_printed(edit rng, plain)
+    whole = Score { complete: plain.size, rarity: 0, unmatched: 0, leading: 0 }
+    for query in [plain, as_printed(edit rng, plain)] {
+      expect item("甲", "甲 {reading}").find(query)?.score == whole
+      expect item(title).find(query)?.score == whole
+    }
+  }
 }

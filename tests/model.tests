@@ -24,7 +24,7 @@ const tones: List<Text> = ["3", "ˇ", "˙"]
 
 // The model only sees plain characters, and the package is given any of their forms.
 table other_forms(plain: Str) -> List<Text> {
-  "a"  => ["A", "ａ", "ā", "Ą", "a\u{30c}"]
+  "a"  => ["A", "ａ", "ā", "Ą", "a\u{30c}", "ɑ", "Ɑ\u{304}"]
   "b"  => ["B", "Ｂ", "ḇ", "ƀ", "Ƀ\u{301}"]
   "u"  => ["ù", "Ų"]
   "ü"  => ["Ü", "ǚ", "u\u{308}"]
