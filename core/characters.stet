@@ -139,6 +139,8 @@ fn plain_form(part: Char) -> Char {
   match part {
     '‘' | '’' | '\u{2bb}' | '\u{2bc}' => '\''
     '\u{2010}' => '-'
+    '\u{251}' | '\u{2c6d}' => 'a'  // Textbooks print pinyin with ɑ and ɡ.
+    '\u{261}' | '\u{a7ac}' => 'g'
     'ァ'..='ヶ' | 'ヽ' | 'ヾ' => to_hiragana(part)
     else => unicode.fold_char(part)
   }
