@@ -59,3 +59,10 @@ test "however pinyin is printed, it matches as its plain letters do" (seed: u64)
     }
   }
 }
+
+test "Wade-Giles's ʽ is an apostrophe" {
+  text = item("太", "太 tʽai")
+  (query, joiners) = each(("tai", 0), ("t'ai", 1), ("tʽai", 1))
+  expect shown(text, query) == "[太]"
+  expect score(text, query) == Score { complete: 3, joiners, rarity: 0, unmatched: 0, leading: 0 }
+}
