@@ -66,3 +66,30 @@ test "Wade-Giles's ʽ is an apostrophe" {
   expect shown(text, query) == "[太]"
   expect score(text, query) == Score { complete: 3, joiners, rarity: 0, unmatched: 0, leading: 0 }
 }
+
+// These are the keyboard's in full width, the curly quotes, and the three that romanizations print.
+const apostrophes: List<Text> = ["＇", "‘", "’", "\u{2bb}", "\u{2bc}", "\u{2bd}"]
+
+test "every form of apostrophe works as the plain one, in a table, a title and a query" {
+  lines = "太 t'ai\n西 xi\n安 an\nd'|o de o 40%"
+  (title, query) = each(
+    ("太", "tai"),
+    ("太", "t'ai"),
+    ("太", "t'"),
+    ("西安", "'xi'an'"),
+    ("d'o", "deo"),
+    ("Hawai'i", "hawaii"),
+    ("Hawai'i", "hawai'i"),
+    ("Hawaii", "hawai'i"),
+    ("かんい", "kan'i"),
+    ("Ⅶ", "v'ii"),
+  )
+
+  expected = score(item(title, lines, romaji: true), query)
+  for written in apostrophes {
+    text = item(title.replace("'", written), lines.replace("'", written), romaji: true)
+    for typed in apostrophes + ["'"] {
+      expect text.find(query.replace("'", typed))?.score == expected
+    }
+  }
+}

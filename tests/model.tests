@@ -42,7 +42,7 @@ table other_forms(plain: Str) -> List<Text> {
   "甲" => ["甲\u{e0100}"]
   "3"  => ["３"]
   " "  => ["\u{3000}"]
-  "'"  => ["＇", "’", "‘", "ʼ", "ʻ"]
+  "'"  => ["＇", "’", "‘", "ʼ", "ʻ", "ʽ"]
   "-"  => ["－", "﹣", "\u{2010}", "\u{2011}"]
   ":"  => ["："]
   "ー" => ["ｰ"]
