@@ -83,7 +83,7 @@ With `Table.new(romaji: true)` or `parse_table(text, romaji: true)`, kana can be
 **Scores.** Each spelling is a reading like any other, and may be shortened. One that only leaves off long vowels is full. Completeness counts what was typed, so `toukyou` has 7 and `tokyo` 5, and a match's initials are those of its own pieces.
 
 ## Matching and ranking
-- A character is what a person sees as one, with its accents or variation selector. Case, width, accents on Latin letters, the kind of kana and the form of an apostrophe or a hyphen make no difference. The ɑ and ɡ of pinyin textbooks count as a and g.
+- A character is what a person sees as one, with its accents or variation selector. Case, width, accents on Latin letters, the kind of kana and the form of an apostrophe or a hyphen make no difference. The ɑ and ɡ of pinyin textbooks count as a and g, and Wade-Giles's ʻ, ʼ and ʽ are apostrophes.
 - A reading can be shortened to any beginning of it: `z`, `zh` or `zhon` for zhong.
 - A match can start anywhere, and may pass over spaces, punctuation, symbols and ー, but not over letters or digits.
 - The query may have spaces, apostrophes and hyphens between characters. `xi'an` finds 西安, and not 先.
@@ -127,7 +127,7 @@ Proved, for every call that returns:
 - **Characters such as Ⅶ.** All of the above holds for them too. A match may begin or end partway through such a character, but skips none of its letters in between. Letting it be typed as its letters never loses an item's match or lowers its score. If some of its letters are left off, it counts as one character unmatched, and every other character in a piece counts as matched. So where a query matches two titles of one length in the same way, except that it has all of a character's letters in one and just some in the other, the first match ranks higher. That a title matches as it would spelled out is only tested, by comparing the two.
 
 The proofs take three things as given, which are only tested:
-- How a text is split into characters, which of those count as the same, which are letters, punctuation or separators, and which stand for several letters, and for which. The tests try every capital letter, every Latin letter, the katakana from ァ to ヶ, the accents from U+0300 to U+036F, all of full-width ASCII, and the compatibility form of every code point up to U+1FFFF. But they take the plain form of a letter such as đ from the same library as the code does, so they miss those that it doesn't know. Pinyin's letters are tested from a list of their own. ʽ doesn't count as an apostrophe today (see REVIEWS.md).
+- How a text is split into characters, which of those count as the same, which are letters, punctuation or separators, and which stand for several letters, and for which. The tests try every capital letter, every Latin letter, the katakana from ァ to ヶ, the accents from U+0300 to U+036F, all of full-width ASCII, and the compatibility form of every code point up to U+1FFFF. But they take the plain form of a letter such as đ from the same library as the code does, so they miss those that it doesn't know. Pinyin's letters are tested from a list of their own.
 - How an entry or a table's text becomes a word and its readings: syllables, tones, ü and `u:`, which marks may be left off, commonness, comments, and which entries are refused.
 - Which spellings romaji gives: that each reading with kana gets them, the seven rules, what follows a syllable, and the syllables that a title's own kana make, which the proofs treat as table words.
 

@@ -137,7 +137,7 @@ fn is_latin(letter: Char) -> Bool { unicode.script(letter) == :latin }
 
 fn plain_form(part: Char) -> Char {
   match part {
-    '‘' | '’' | '\u{2bb}' | '\u{2bc}' => '\''
+    '‘' | '’' | '\u{2bb}' | '\u{2bc}' | '\u{2bd}' => '\''
     '\u{2010}' => '-'
     '\u{251}' | '\u{2c6d}' => 'a'  // Textbooks print pinyin with ɑ and ɡ.
     '\u{261}' | '\u{a7ac}' => 'g'
