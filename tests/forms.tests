@@ -93,3 +93,31 @@ test "every form of apostrophe works as the plain one, in a table, a title and a
     }
   }
 }
+
+test "a decorative ﾟ doesn't hide the character before it" {
+  text = item("東京ﾟ･*:.｡", "東京 とう きょう", romaji: true)
+  for query in ["東京", "tokyo"] {
+    expect shown(text, query) == "[東京]ﾟ･*:.｡" and score(text, query).unmatched == 6
+  }
+
+  expect shown(text, "東京゜") == "[東京ﾟ]･*:.｡"
+  expect score(text, "東京゜").complete == 2 and score(text, "東京゜").marks == 1
+  expect shown(item("ありがとうﾟ+.", romaji: true), "arigatou") == "[ありがとう]ﾟ+."
+  expect shown(item("Loveﾟ+.", romaji: true), "love") == "[Love]ﾟ+."
+
+  face = item("(ﾟДﾟ)", romaji: true)
+  expect shown(face, "д") == "(ﾟ[Д]ﾟ)"
+  expect score(face, "д") == Score { complete: 1, rarity: 0, unmatched: 4, leading: 2 }
+}
+
+test "a half-width mark is a symbol after a kana that it can't voice" {
+  text = item("あﾞー", romaji: true)
+  expect shown(text, "あ") == "[あ]ﾞー" and score(text, "あ").unmatched == 2
+}
+
+test "a half-width mark still voices a kana that it can" {
+  text = item("ﾊﾟﾝ", romaji: true)
+  query = each("pan", "パン")
+  expect shown(text, query) == "[ﾊﾟﾝ]" and score(text, query).unmatched == 0
+  expect text.find("han") is none
+}
