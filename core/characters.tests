@@ -57,6 +57,33 @@ test "a full-width character has the key and the role of its ASCII form" {
   }
 }
 
+test "a half-width ﾞ or ﾟ is the same as ゛ or ゜, except after a kana that it voices" {
+  set_time_limit(120s)
+  (mark, symbol, plain, voiced) = each(
+    (
+      "ﾞ",
+      "゛",
+      "うかきくけこさしすせそたちつてとはひふへほゝウカキクケコサシスセソタチツテトハヒフヘホワヰヱヲヽ",
+      "ゔがぎぐげござじずぜぞだぢづでどばびぶべぼゞヴガギグゲゴザジズゼゾダヂヅデドバビブベボヷヸヹヺヾ",
+    ),
+    ("ﾟ", "゜", "はひふへほハヒフヘホ", "ぱぴぷぺぽパピプペポ"),
+  )
+
+  kana = plain.chars.map(code => "{code}")
+  expect split(mark) == split(symbol)
+  for before in chars_in(0, 0x1_ffff) {
+    if kana.find(unicode.nfkc("{before}")) is some(at) {
+      expect keys("{before}{mark}") == keys("{voiced.char_list()[at]}")
+    } else {
+      expect split("{before}{mark}") == split("{before}{symbol}")
+    }
+  }
+}
+
+test "a variation selector doesn't stop a half-width mark from voicing a kana" {
+  expect keys("は\u{fe00}ﾟ") == keys("ぱ")
+}
+
 test "an invisible code point is dropped from a character, and is optional by itself" {
   for invisible in ["\u{fe00}", "\u{fe0f}", "\u{200d}", "\u{e01ef}"] {
     expect keys("神{invisible}❤{invisible}") == keys("神❤")

@@ -121,3 +121,52 @@ test "a half-width mark still voices a kana that it can" {
   expect shown(text, query) == "[ﾊﾟﾝ]" and score(text, query).unmatched == 0
   expect text.find("han") is none
 }
+
+// Each is one character, in half width and in full. None of them can take another voicing mark.
+const widths: List<(Text, Text)> = [
+  ("ﾟ", "゜"),
+  ("ﾞ", "゛"),
+  ("ﾟ\u{fe0f}", "゜"),
+  ("ﾊﾟ", "パ"),
+  ("ﾊﾞ", "バ"),
+  ("かﾞ", "が"),
+  ("ﾜﾞ", "ヷ"),
+  ("は\u{309a}", "ぱ"),
+  ("ｱ", "ア"),
+  ("ｰ", "ー"),
+  ("･", "・"),
+  ("e\u{301}", "é"),
+  ("東", "東"),
+  ("Ⅶ", "Ⅶ"),
+  ("🇯🇵", "🇯🇵"),
+  ("👨‍👩‍👧", "👨‍👩‍👧"),
+]
+
+// Returns the same `count` characters in half width and in full.
+fn in_both_widths(edit rng: Rng, count: Size) -> (List<Text>, List<Text>) {
+  pairs =
+    List.filled_by(count, _ => widths[rng.below(if rng.chance(0.4) { 2 } else { widths.size })])
+  (pairs.map(pair => pair.0), pairs.map(pair => pair.1))
+}
+
+test "width makes no difference to a table, a title or a query, whatever marks it has" (seed: u64) {
+  var rng = random.new(seed)
+  for _ in 0..10 {
+    (half, full) = in_both_widths(edit rng, 2 + rng.below(5))
+    (half_reading, full_reading) = in_both_widths(edit rng, 3)
+    lines = "{full[0]}{full[1]} x {full_reading.join("")}"
+    half_lines = "{half[0]}{half[1]} x {half_reading.join("")}"
+    start = rng.below(half.size)
+    end = start + 1 + rng.below(half.size - start)
+    for (half_query, query) in [
+      (half[start..end], full[start..end]),
+      (half_reading[..], full_reading[..]),
+    ] {
+      expected = score(item(full.join(""), lines), query.join(""))
+      for text in [item(half.join(""), lines), item(full.join(""), half_lines)] {
+        expect text.find(query.join(""))?.score == expected
+        expect text.find(half_query.join(""))?.score == expected
+      }
+    }
+  }
+}
