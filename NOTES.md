@@ -36,6 +36,7 @@ None.
 - A word's entry adds readings and takes none away, so `yinxing` still finds 银行, with a lower score. Where two entries give the same reading, the commoner one counts.
 - A word's syllables apply wherever the whole word is in the text. A query may use just some of them, or mix them with other readings.
 - A reading's digits are tone numbers unless one of them comes first or two come together, as in `3d` and `akb48`. So `mp` counts as all of `mp3`. A tone number that's typed has to be the right one, after the whole syllable.
+- Whether a half-width ﾞ or ﾟ voices a kana goes by the kana as it's written, apart from its width or a variation selector. So ﾜﾞ is ヷ, but わﾞ and ㇷﾟ are two characters each, since Unicode has no single one for them.
 - A Latin letter with a stroke or another variant shape counts as its plain letter, so `dong` finds đông, apart from the rare ones in README.md's limits. One that Unicode doesn't take apart, such as æ or ß, needs an entry to be typed as several.
 - To give #, ＃, | or ｜ itself a reading, use `Table.add`. Only a table's text takes a word's ｜ as a bar.
 - A bare number has at least one digit, and its decimal point may be in either width, so `.5` and `０．９` are bare numbers. `-1` and `1.2.3` are syllables.

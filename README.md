@@ -84,6 +84,7 @@ With `Table.new(romaji: true)` or `parse_table(text, romaji: true)`, kana can be
 
 ## Matching and ranking
 - A character is what a person sees as one, with its accents or variation selector. Case, width, accents on Latin letters, the kind of kana and the form of an apostrophe or a hyphen make no difference. The ɑ and ɡ of pinyin textbooks count as a and g, and Wade-Giles's ʻ, ʼ and ʽ are apostrophes.
+- A half-width ﾞ or ﾟ is a character of its own, the same symbol as ゛ or ゜, unless Unicode has a single character for it with the one before, as for ﾊﾟ. So `東京` finds 東京ﾟ･*:.｡.
 - A reading can be shortened to any beginning of it: `z`, `zh` or `zhon` for zhong.
 - A match can start anywhere, and may pass over spaces, punctuation, symbols and ー, but not over letters or digits.
 - The query may have spaces, apostrophes and hyphens between characters. `xi'an` finds 西安, and not 先.
@@ -103,6 +104,7 @@ Results are ordered by these, each of which breaks the ties of the one before. I
 
 ## Limits
 - Some rare Latin letters, such as ɦ, ɫ and ꝁ, don't count as their plain letters, though đ, ł and ɠ do.
+- A decorative ﾟ or ﾞ still voices a kana that can take it, so はﾟ is ぱ.
 
 ## Speed
 A query over 100,000 titles of ten characters takes one or two tenths of a second. The combinations of readings are never listed. At worst, the time and memory for an item grow with its length times the query's, as when one character is repeated: 1,000 of those against 2,000 keystrokes take about 3 seconds and 175 MB. The package sets no limit on either length, so a server should.
@@ -127,7 +129,7 @@ Proved, for every call that returns:
 - **Characters such as Ⅶ.** All of the above holds for them too. A match may begin or end partway through such a character, but skips none of its letters in between. Letting it be typed as its letters never loses an item's match or lowers its score. If some of its letters are left off, it counts as one character unmatched, and every other character in a piece counts as matched. So where a query matches two titles of one length in the same way, except that it has all of a character's letters in one and just some in the other, the first match ranks higher. That a title matches as it would spelled out is only tested, by comparing the two.
 
 The proofs take three things as given, which are only tested:
-- How a text is split into characters, which of those count as the same, which are letters, punctuation or separators, and which stand for several letters, and for which. The tests try every capital letter, every Latin letter, the katakana from ァ to ヶ, the accents from U+0300 to U+036F, all of full-width ASCII, and the compatibility form of every code point up to U+1FFFF. But they take the plain form of a letter such as đ from the same library as the code does, so they miss those that it doesn't know. Pinyin's letters are tested from a list of their own.
+- How a text is split into characters, which of those count as the same, which are letters, punctuation or separators, and which stand for several letters, and for which. The tests try every capital letter, every Latin letter, the katakana from ァ to ヶ, the accents from U+0300 to U+036F, all of full-width ASCII, and every code point up to U+1FFFF, for its compatibility form and with ﾞ or ﾟ after it. But they take the plain form of a letter such as đ from the same library as the code does, so they miss those that it doesn't know. Pinyin's letters are tested from a list of their own.
 - How an entry or a table's text becomes a word and its readings: syllables, tones, ü and `u:`, which marks may be left off, commonness, comments, and which entries are refused.
 - Which spellings romaji gives: that each reading with kana gets them, the seven rules, what follows a syllable, and the syllables that a title's own kana make, which the proofs treat as table words.
 

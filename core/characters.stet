@@ -25,7 +25,8 @@ pub fn split(text: Str) -> List<Character> {
   claim are_in_order(result) and offset_after(result, result.size) == text.size
 
   var characters = List<Character>(), end = 0
-  var graphemes = unicode.graphemes(text)
+  apart = with_marks_apart(text)
+  var graphemes = unicode.graphemes(apart)
   while end < text.size {
     invariant are_in_order(characters) and offset_after(characters, characters.size) == end
 
@@ -39,7 +40,7 @@ pub fn split(text: Str) -> List<Character> {
   characters
 }
 
-pub fn keys(text: Str) -> List<Key> { unicode.graphemes(text).map(key_of) }
+pub fn keys(text: Str) -> List<Key> { unicode.graphemes(with_marks_apart(text)).map(key_of) }
 
 // Returns the byte offset that follows the first `count` characters.
 pub fn offset_after(characters: [Character], count: Size) -> Size {
@@ -69,6 +70,37 @@ pub spec fn has_latin_letter(symbols: [Character]) -> Bool {
 
 pub spec fn without_separators(query: [Character]) -> [Character] {
   query.filter(symbol => symbol.role != :separator)
+}
+
+// Unicode joins a half-width ﾞ or ﾟ to whatever comes before it, even as a decoration. So each one
+// that doesn't voice a kana becomes ゛ or ゜, which stands alone and has as many bytes.
+fn with_marks_apart(text: Str) -> Text {
+  claim result.size <= text.size
+
+  if not (text.contains("ﾞ") or text.contains("ﾟ")) { return text }
+  var apart = "", before = ' '
+  for code in text.chars {
+    apart.push_char(match code {
+      'ﾞ' if not can_voice(before, code) => '゛'
+      'ﾟ' if not can_voice(before, code) => '゜'
+      else => code
+    })
+
+    if not is_invisible_part(code) { before = code }
+  }
+
+  apart
+}
+
+fn can_voice(kana: Char, mark: Char) -> Bool {
+  // These are nearly all of the pairs in any text, and need no normalizing.
+  if kana is 'ﾊ'..='ﾎ' or (kana is 'ｶ'..='ﾄ' and mark == 'ﾞ') { return true }
+  unicode.nfkc("{kana}{mark}").char_count() == 1
+}
+
+// Returns true for a variation selector, a joiner or the like, which belongs to what's before it.
+fn is_invisible_part(code: Char) -> Bool {
+  unicode.is_default_ignorable(code) and unicode.grapheme_count("a{code}") == 1
 }
 
 fn role_of(key: Key, first: Char) -> Role {

@@ -80,8 +80,9 @@ test "a half-width ﾞ or ﾟ is the same as ゛ or ゜, except after a kana tha
   }
 }
 
-test "a variation selector doesn't stop a half-width mark from voicing a kana" {
+test "a half-width mark voices a kana past its variation selector, but not past another character" {
   expect keys("は\u{fe00}ﾟ") == keys("ぱ")
+  expect keys("は\u{200b}ﾟ") == keys("は\u{200b}゜")
 }
 
 test "an invisible code point is dropped from a character, and is optional by itself" {

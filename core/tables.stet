@@ -243,7 +243,7 @@ fn parse_entry(word: Str, written: Str, commonness: Commonness) -> Entry fails E
 
 fn parts_of(word: Str) -> List<List<Key>> {
   if word.has('|') { return word.split('|').map(characters.keys) }
-  unicode.graphemes(word).map(characters.keys)
+  characters.keys(word).map(key => [key])
 }
 
 const umlaut = "u\u{308}"

@@ -158,5 +158,5 @@ test "any word is found in itself" (word: Text) {
   var table = Table.new()
   if word.is_empty() { return }
   table.add(word, "a")
-  expect found(table, word) == ["0..{unicode.grapheme_count(word)} a 0"]
+  expect found(table, word) == ["0..{characters.split(word).size} a 0"]
 }
