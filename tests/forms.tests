@@ -1,6 +1,6 @@
 // Tables, titles and queries as they're printed in books or pasted from the web.
 import random { Rng }
-import readings { Item, Score, parse_table }
+import readings { Item, Score, Table, parse_table }
 import unicode
 
 fn item(text: Str, lines: Str = "", romaji: Bool = false) -> Item {
@@ -169,4 +169,32 @@ test "width makes no difference to a table, a title or a query, whatever marks i
       }
     }
   }
+}
+
+test "an entry isn't lost where joined files leave two byte order marks" {
+  expect score(item("北京", "\u{feff}北 bei\n\u{feff}\u{feff}京 jing"), "beijing").complete == 7
+}
+
+test "an invisible mark doesn't spoil a word or a reading" {
+  var table = Table.new()
+  table.add("北\u{200e}", "bei")
+  table.add("京", "\u{200b}jing")
+  expect score(Item.new(table, "北京"), "beijing").complete == 7
+  expect score(item("北京", "北\u{200e} bei\n京 \u{200b}jing"), "beijing").complete == 7
+}
+
+test "an invisible mark doesn't spoil a commonness, or fill a blank line" {
+  text = item("大", each("", "\u{200b}\n") + "大 da\u{200b} 20%\u{200e}")
+  expect score(text, "da") == Score { complete: 2, rarity: 80, unmatched: 0, leading: 0 }
+}
+
+test "the joiner in a table's emoji stays" {
+  expect shown(item("👨‍👩‍👧!", "👨‍👩‍👧|! kazoku a"), "kazoku") == "[👨‍👩‍👧]!"
+  expect shown(item("👨‍👩‍👧家", "👨‍👩‍👧家 kazoku ie"), "kazoku") == "[👨‍👩‍👧]家"
+}
+
+test "an invisible mark in a title or a query is still a character" {
+  expect item("今\u{200b}日", each("今日 kyou", "今\u{200b}日 kyou")).find("kyou") is none
+  expect item("北", "北\u{200e} bei").find("bei\u{200e}") is none
+  expect score(item("北\u{200e}", "北 bei"), "bei").unmatched == 1
 }
