@@ -125,6 +125,70 @@ test "a line means the entry that it was written from, or is refused by its numb
   }
 }
 
+// Picks a range first, since nearly all of these code points are in the last one.
+fn invisible_mark(edit rng: Rng, ranges: [Int]) -> Text {
+  at = 2 * rng.below(ranges.size / 2)
+  code = ranges[at] + rng.below(ranges[at + 1] - ranges[at] + 1)
+  mark = Char.of(u32(code)) else panic("not a character")
+  expect unicode.is_default_ignorable(mark)
+  "{mark}"
+}
+
+// Puts runs of marks between the text's code points. One that would join the character before it,
+// as a variation selector does, only begins a run at the start of a field or of a word's part.
+fn with_invisible_marks(edit rng: Rng, text: Str) -> Text {
+  ranges = unicode.property_ranges("Default_Ignorable_Code_Point") else panic("no such property")
+  var marked = "", is_at_start = true
+  for code in text.chars.map(each => "{each}") + [""] {
+    run = List.filled_by(rng.below(4), _ => invisible_mark(edit rng, ranges))
+    if run.first() is some(first) and (is_at_start or unicode.grapheme_count("a{first}") == 2) {
+      marked.add(run.join(""))
+    }
+
+    marked.add(code)
+    is_at_start = code is " " | "\u{3000}" | "\n" | "|" | "｜"
+  }
+
+  marked
+}
+
+const odd_fields: List<Text> = ["", "20%", "９０％", "#", "lu:3", "ﾊﾟ", "ﾟ", "北|", "|ﾟ"]
+
+fn outcome(text: Str) -> (Table?, LineError?) {
+  table = parse(text) catch error { return (none, error) }
+  (table, none)
+}
+
+test "invisible marks never change a table's text's entries, or its error" (seed: u64) {
+  var rng = random.new(seed)
+  for _ in 0..20 {
+    var text = ""
+    for _ in 0..1 + rng.below(2) {
+      rest = List.filled_by(rng.below(4), _ => one_of(edit rng, sounds + numbers + odd_fields))
+      text += one_of(edit rng, words + odd_fields) + one_of(edit rng, [" ", "\u{3000}"])
+      text += rest.join(" ") + one_of(edit rng, ["\n", "\r\n", "\n\n"])
+    }
+
+    expect outcome(with_invisible_marks(edit rng, text)) == outcome(text)
+  }
+}
+
+fn outcome_of_adding(word: Str, reading: Str) -> (Table, EntryError?) {
+  var table = Table.new()
+  table.add(word, reading) catch error { return (table, error) }
+  (table, none)
+}
+
+test "invisible marks never change an entry that's added alone, or its error" (seed: u64) {
+  var rng = random.new(seed)
+  for _ in 0..20 {
+    word = one_of(edit rng, words + odd_fields)
+    reading = List.filled_by(rng.below(4), _ => one_of(edit rng, sounds + odd_fields)).join(" ")
+    marked = (with_invisible_marks(edit rng, word), with_invisible_marks(edit rng, reading))
+    expect outcome_of_adding(marked.0, marked.1) == outcome_of_adding(word, reading)
+  }
+}
+
 test "an error says what's wrong" {
   (line, expected) = each(
     ("北京 bei jing shi", "line 1: the word has 2 parts, but its reading has 3 syllables"),
