@@ -23,6 +23,7 @@ None.
 17. A query that would find a title with its Ⅶ, ⑫ or ﬁ spelled out finds the title, with the same completeness and rarity, unless it has a better match. Entries for the separate letters are the exception.
 18. Typing a character as its letters only adds matches, so it never loses one or lowers an item's score. Titles with no such character get the same answers as without that rule, as fast.
 19. Where two matches differ only in that one types all of a character's letters and the other just some, the first ranks higher.
+20. Invisible marks that stand by themselves never change whether a table loads, or what it finds.
 
 ## Other rules
 - Where each reading is one letter, or only an apostrophe or a hyphen is left off, both queries are full readings, and needn't tie. So `a o` beats `ao` on "あ お", and `n-a` can beat `n'-a` on a text that also has a commoner reading `n-`.
@@ -39,6 +40,7 @@ None.
 - Whether a half-width ﾞ or ﾟ voices a kana goes by the kana as it's written, apart from its width or a variation selector. So ﾜﾞ is ヷ, but わﾞ and ㇷﾟ are two characters each, since Unicode has no single one for them.
 - A Latin letter with a stroke or another variant shape counts as its plain letter, so `dong` finds đông, apart from the rare ones in README.md's limits. One that Unicode doesn't take apart, such as æ or ß, needs an entry to be typed as several.
 - To give #, ＃, | or ｜ itself a reading, use `Table.add`. Only a table's text takes a word's ｜ as a bar.
+- In a table, a joiner or a variation selector stands by itself if it comes after a space, a word's bar or a mark such as U+200B, even inside an emoji. After any other character it's part of that one, so `20%` with a selector isn't a commonness.
 - A bare number has at least one digit, and its decimal point may be in either width, so `.5` and `０．９` are bare numbers. `-1` and `1.2.3` are syllables.
 - In romaji, ヷ, ヸ, ヹ and ヺ are va, vi, ve and vo, and rare small kana such as ゎ, ヶ and ㇰ are spelled as their large ones. Repeat marks such as ゝ, and ligatures such as ゟ, need entries.
 - Only the first of several long vowels in a row may be left off. `ra` is all of the reading らー, but only the start of らーー.

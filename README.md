@@ -54,6 +54,8 @@ A `Match` has a `score`, its `highlights`, and the `pieces` that say what each p
 ```
 People may leave off any of a reading's tone marks (Latin or Zhuyin), tone numbers, apostrophes and hyphens, and may type ü as u or v. A reading may have `u:` for ü, as CC-CEDICT does, and can then be typed with the colon too. Readings can be in any script. Unless romaji is on, none is built in, so kana need entries too, though one entry serves both hiragana and katakana.
 
+A table is read as if it had no invisible marks that stand by themselves, such as U+200B, U+200E or a byte order mark, whether it comes from `parse_table` or `add`. That covers each of Unicode's default ignorable code points. One that's part of another character, such as the joiner in an emoji, stays.
+
 In a table's text:
 - A field that starts with # begins a comment.
 - A full-width ％ or ＃ works as % or # does, and a word's ｜ as | does. A commonness may have full-width digits.
@@ -130,7 +132,7 @@ Proved, for every call that returns:
 
 The proofs take three things as given, which are only tested:
 - How a text is split into characters, which of those count as the same, which are letters, punctuation or separators, and which stand for several letters, and for which. The tests try every capital letter, every Latin letter, the katakana from ァ to ヶ, the accents from U+0300 to U+036F, all of full-width ASCII, and every code point up to U+1FFFF, for its compatibility form and with ﾞ or ﾟ after it. But they take the plain form of a letter such as đ from the same library as the code does, so they miss those that it doesn't know. Pinyin's letters are tested from a list of their own.
-- How an entry or a table's text becomes a word and its readings: syllables, tones, ü and `u:`, which marks may be left off, commonness, comments, and which entries are refused.
+- How an entry or a table's text becomes a word and its readings: syllables, tones, ü and `u:`, which marks may be left off, commonness, comments, invisible marks, and which entries are refused.
 - Which spellings romaji gives: that each reading with kana gets them, the seven rules, what follows a syllable, and the syllables that a title's own kana make, which the proofs treat as table words.
 
 tests/model.tests compares the package with a model that does list every combination, on tables, texts and queries in mixed case, width, accents and kana. The model has its own rules for romaji, on 19 kana of every kind, and for five characters such as Ⅶ. Speed is only tested too. It isn't proved that a call never panics: indexes and arithmetic are checked at run time.

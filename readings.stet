@@ -48,7 +48,8 @@ pub data Hit { index: Size, found: Match }
 // Reads a table with an entry on each line: a word, its reading as for `Table.add`, and perhaps its
 // commonness. A field that starts with # begins a comment. The commonness, the # and a word's bars
 // may be in full width. Two likely slips are refused: a last field that's a bare number and follows
-// a syllable, and a word with a bar whose reading has only one syllable.
+// a syllable, and a word with a bar whose reading has only one syllable. Invisible marks that stand
+// by themselves, such as a byte order mark, are ignored.
 //
 //     行    hang 20%
 //     银行  yin hang   # 100% if it's left out

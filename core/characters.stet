@@ -42,6 +42,27 @@ pub fn split(text: Str) -> List<Character> {
 
 pub fn keys(text: Str) -> List<Key> { unicode.graphemes(with_marks_apart(text)).map(key_of) }
 
+// Drops each invisible mark that's a character by itself. One that's part of another character,
+// such as the joiner in an emoji, stays.
+pub fn without_invisible(text: Str) -> Text {
+  if not text.chars.any(unicode.is_default_ignorable) { return text }
+  var visible = "", start = 0
+  for character in split(text) {
+    codes = text[start..character.end]
+    if not codes.chars.all(unicode.is_default_ignorable) { visible.add(codes) }
+    start = character.end
+  }
+
+  visible
+}
+
+// The text is divided first, or a mark such as a joiner would stay as part of the space before it.
+pub fn visible_words(text: Str) -> List<Text> {
+  var words = unicode.words(text).map(without_invisible)
+  words.retain(word => not word.is_empty())
+  words
+}
+
 // Returns the byte offset that follows the first `count` characters.
 pub fn offset_after(characters: [Character], count: Size) -> Size {
   if count == 0 { 0 } else { characters[count - 1].end }

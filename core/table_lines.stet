@@ -1,5 +1,6 @@
 // Reads a table from text, with an entry on each line.
 import unicode
+import ./characters
 import ./tables { Commonness, EntryError, Table }
 
 pub type LineProblem = bad_commonness | bad_entry(EntryError)
@@ -26,8 +27,7 @@ pub fn parse(text: Str, romaji: Bool = false) -> Table fails LineError {
 }
 
 fn add_line(edit table: Table, line: Str) fails LineProblem {
-  // Any line may begin with a byte order mark, since the text may be several files joined.
-  var fields = unicode.words(line.trim_prefix("\u{feff}"))
+  var fields = characters.visible_words(line)
   if fields.find_where(begins_comment) is some(comment) { fields.truncate(comment) }
   if fields.is_empty() { return }
 

@@ -69,7 +69,8 @@ pub fn Table.new(romaji: Bool = false) -> Table {
 //     add("今日", "kyou")         one syllable for the whole word
 //     add("今日|は", "kyou wa")   a syllable for each part between bars
 //
-// An entry that's refused leaves the table as it was.
+// Invisible marks that stand by themselves are ignored. An entry that's refused leaves the table as
+// it was.
 pub fn Table.add(edit self, word: Str, reading: Str, commonness: Commonness = 100)
     fails EntryError {
   claim if fails { identical(self, old self) }
@@ -212,12 +213,13 @@ fn Table.place_words(self, edit placed: List<Placed>, text: [Character], start: 
 
 data Entry { word: List<Key>, readings: List<Placed> }
 
-fn parse_entry(word: Str, written: Str, commonness: Commonness) -> Entry fails EntryError {
+fn parse_entry(given_word: Str, written: Str, commonness: Commonness) -> Entry fails EntryError {
   claim if succeeds {
     every placed in result.readings { placed.reading.spellings is :written(_) }
   }
 
-  syllables = unicode.words(written)
+  word = characters.without_invisible(given_word)
+  syllables = characters.visible_words(written)
   if syllables.is_empty() { fail :empty_reading }
   parts = if syllables.size == 1 { [characters.keys(word)] } else { parts_of(word) }
   if word.is_empty() or parts.any(part => part.is_empty()) { fail :empty_word }
@@ -242,8 +244,10 @@ fn parse_entry(word: Str, written: Str, commonness: Commonness) -> Entry fails E
 }
 
 fn parts_of(word: Str) -> List<List<Key>> {
-  if word.has('|') { return word.split('|').map(characters.keys) }
-  characters.keys(word).map(key => [key])
+  if not word.has('|') { return characters.keys(word).map(key => [key]) }
+
+  // A mark such as a joiner only stands by itself once the bar before it is gone.
+  word.split('|').map(part => characters.keys(characters.without_invisible(part)))
 }
 
 const umlaut = "u\u{308}"

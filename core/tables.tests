@@ -154,9 +154,14 @@ test "an entry that can't be lined up with its word is refused" {
   expect found(table, "北京").is_empty()
 }
 
-test "any word is found in itself" (word: Text) {
+test "any word is found in itself, once its invisible characters are gone" (word: Text) {
   var table = Table.new()
-  if word.is_empty() { return }
+  visible = characters.without_invisible(word)
+  if visible.is_empty() {
+    expect table.add(word, "a") fails :empty_word
+    return
+  }
+
   table.add(word, "a")
-  expect found(table, word) == ["0..{characters.split(word).size} a 0"]
+  expect found(table, visible) == ["0..{characters.split(visible).size} a 0"]
 }
