@@ -26,7 +26,7 @@ pub fn split(text: Str) -> List<Character> {
 
   var characters = List<Character>(), end = 0
   apart = with_marks_apart(text)
-  var graphemes = unicode.graphemes(apart)
+  var graphemes = unicode.graphemes(apart else text)
   while end < text.size {
     invariant are_in_order(characters) and offset_after(characters, characters.size) == end
 
@@ -40,12 +40,21 @@ pub fn split(text: Str) -> List<Character> {
   characters
 }
 
-pub fn keys(text: Str) -> List<Key> { unicode.graphemes(with_marks_apart(text)).map(key_of) }
+pub fn keys(text: Str) -> List<Key> {
+  apart = with_marks_apart(text)
+  unicode.graphemes(apart else text).map(key_of)
+}
+
+// Nearly all of any table is in the first two ranges, which are ruled out with no lookup.
+pub fn has_invisible(text: Str) -> Bool {
+  text.chars.any(code => {
+    code is not '\0'..='\u{7f}' | '\u{4e00}'..='\u{9fff}' and unicode.is_default_ignorable(code)
+  })
+}
 
 // Drops each invisible mark that's a character by itself. One that's part of another character,
 // such as the joiner in an emoji, stays.
 pub fn without_invisible(text: Str) -> Text {
-  if not text.chars.any(unicode.is_default_ignorable) { return text }
   var visible = "", start = 0
   for character in split(text) {
     codes = text[start..character.end]
@@ -56,12 +65,8 @@ pub fn without_invisible(text: Str) -> Text {
   visible
 }
 
-// The text is divided first, or a mark such as a joiner would stay as part of the space before it.
-pub fn visible_words(text: Str) -> List<Text> {
-  var words = unicode.words(text).map(without_invisible)
-  words.retain(word => not word.is_empty())
-  words
-}
+// The same for each word of a text, or else a joiner would stay as part of the space before it.
+pub fn visible_words(text: Str) -> Text { unicode.words(text).map(without_invisible).join(" ") }
 
 // Returns the byte offset that follows the first `count` characters.
 pub fn offset_after(characters: [Character], count: Size) -> Size {
@@ -94,11 +99,13 @@ pub spec fn without_separators(query: [Character]) -> [Character] {
 }
 
 // Unicode joins a half-width ﾞ or ﾟ to whatever comes before it, even as a decoration. So each one
-// that doesn't voice a kana becomes ゛ or ゜, which stands alone and has as many bytes.
-fn with_marks_apart(text: Str) -> Text {
-  claim result.size <= text.size
+// that doesn't voice a kana becomes ゛ or ゜, which stands alone and has as many bytes. A text with
+// neither mark gives none, to save a copy.
+fn with_marks_apart(text: Str) -> Text? {
+  claim if result is some(apart) { apart.size <= text.size }
 
-  if not (text.contains("ﾞ") or text.contains("ﾟ")) { return text }
+  // Both marks begin with this byte, which few texts have.
+  if not (text.bytes.has(0xef) and text.chars.any(code => code is 'ﾞ' | 'ﾟ')) { return none }
   var apart = "", before = ' '
   for code in text.chars {
     apart.push_char(match code {

@@ -1,6 +1,6 @@
 // The user's table of readings, and the search for its words in a text.
 import unicode
-import ./characters { Character, Key, is_joiner }
+import ./characters { Character, Key, has_invisible, is_joiner, visible_words, without_invisible }
 import ./graphs { Graph }
 import ./kana
 import ./lattice { Lattice, Placed }
@@ -213,13 +213,22 @@ fn Table.place_words(self, edit placed: List<Placed>, text: [Character], start: 
 
 data Entry { word: List<Key>, readings: List<Placed> }
 
-fn parse_entry(given_word: Str, written: Str, commonness: Commonness) -> Entry fails EntryError {
+fn parse_entry(word: Str, written: Str, commonness: Commonness) -> Entry fails EntryError {
+  if not (has_invisible(word) or has_invisible(written)) {
+    return parse_visible_entry(word, written, commonness)
+  }
+
+  // Each part is taken alone, or else a joiner would stay as part of the bar before it.
+  visible_word = word.split('|').map(without_invisible).join("|")
+  parse_visible_entry(visible_word, visible_words(written), commonness)
+}
+
+fn parse_visible_entry(word: Str, written: Str, commonness: Commonness) -> Entry fails EntryError {
   claim if succeeds {
     every placed in result.readings { placed.reading.spellings is :written(_) }
   }
 
-  word = characters.without_invisible(given_word)
-  syllables = characters.visible_words(written)
+  syllables = unicode.words(written)
   if syllables.is_empty() { fail :empty_reading }
   parts = if syllables.size == 1 { [characters.keys(word)] } else { parts_of(word) }
   if word.is_empty() or parts.any(part => part.is_empty()) { fail :empty_word }
@@ -244,10 +253,8 @@ fn parse_entry(given_word: Str, written: Str, commonness: Commonness) -> Entry f
 }
 
 fn parts_of(word: Str) -> List<List<Key>> {
-  if not word.has('|') { return characters.keys(word).map(key => [key]) }
-
-  // A mark such as a joiner only stands by itself once the bar before it is gone.
-  word.split('|').map(part => characters.keys(characters.without_invisible(part)))
+  if word.has('|') { return word.split('|').map(characters.keys) }
+  characters.keys(word).map(key => [key])
 }
 
 const umlaut = "u\u{308}"
@@ -269,7 +276,9 @@ fn spellings(syllable: Str) -> List<List<Key>> {
 // People type ü as u or v.
 fn add_spellings(edit all: List<List<Key>>, syllable: Str) {
   all.push_unique(characters.keys(syllable))
-  all.push_unique(characters.keys(syllable.replace(umlaut, "v")))
+  if syllable.contains(umlaut) {
+    all.push_unique(characters.keys(syllable.replace(umlaut, "v")))
+  }
 }
 
 // Dictionaries write tones, apostrophes and hyphens, which people leave off.
