@@ -95,6 +95,20 @@ fn check_compounds(table: Table, items: [Item]) {
   check("spaces in a numeral", () => repeated.find("i{" ".repeat(2000)}x") is none)
 }
 
+// Unicode takes a run of half-width marks or of joiners as one character, however long it is.
+fn check_marks() {
+  run = 200_000
+  check("a run of half-width marks", () => {
+    Item.new(Table.new(), "ﾊ" + "ﾟ".repeat(run)).find("パ")?.score.unmatched == run - 1
+  })
+
+  marks = "\u{200d}".repeat(run) + "\u{feff}\u{200b}".repeat(run)
+  check("a run of invisible marks", () => {
+    table = readings.parse_table("{marks}北 {marks}bei {marks}20%") catch _ { return false }
+    Item.new(table, "北").find("bei")?.score.rarity == 80
+  })
+}
+
 fn main() {
   var rng = random.new(1)
   var table = large_table(edit rng)
@@ -121,6 +135,7 @@ fn main() {
 
   check_leads(items)
   check_compounds(table, items)
+  check_marks()
 
   // Each of these titles has a use for a separator, as one of its characters or in a reading.
   table.add("様", "-sama")
