@@ -101,12 +101,18 @@ Results are ordered by these, each of which breaks the ties of the one before. I
 2. More of its punctuation is, apart from spaces, apostrophes and hyphens.
 3. More of its apostrophes and hyphens are part of a whole reading, as in `kin'en`.
 4. The readings are commoner: the sum of 100 minus each one's commonness is less. Each syllable of a word counts as a reading.
-5. Fewer of the item's characters are left unmatched. A shortened reading matches its characters, but only some of the letters of one such as Ⅷ don't.
+5. Fewer of the item's characters are left unmatched. One that's typed as only some of its letters counts as unmatched, but one with a shortened reading doesn't.
 6. The match starts earlier.
 
 ## Limits
 - Some rare Latin letters, such as ɦ, ɫ and ꝁ, don't count as their plain letters, though đ, ł and ɠ do.
 - A decorative ﾟ or ﾞ still voices a kana that can take it, so はﾟ is ぱ.
+- The emoji flags of England, Scotland and Wales count as one character, so each finds the others.
+- An entry for Ⅹ or ① also applies to x or 1.
+- A CR alone doesn't end a table's line, and a comma or a slash doesn't separate readings.
+- ～ isn't 〜, a spacing ゛ doesn't voice a kana, and ❶ isn't 1.
+- An invisible mark in a title hides the reading of a word around it, and one in a query has to match.
+- Many separators at the end of a query are slow, even with a `limit`.
 
 ## Speed
 A query over 100,000 titles of ten characters takes one or two tenths of a second. The combinations of readings are never listed. At worst, the time and memory for an item grow with its length times the query's, as when one character is repeated: 1,000 of those against 2,000 keystrokes take about 3 seconds and 175 MB. The package sets no limit on either length, so a server should.
