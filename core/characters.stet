@@ -28,6 +28,7 @@ pub fn split(text: Str) -> List<Character> {
   apart = with_marks_apart(text)
   var graphemes = unicode.graphemes(apart else text)
   while end < text.size {
+    // The characters so far cover just the bytes before `end`.
     invariant are_in_order(characters) and offset_after(characters, characters.size) == end
 
     grapheme = graphemes.next() else panic("graphemes cover all of a text")
