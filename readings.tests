@@ -1,4 +1,6 @@
-const entries = """
+import ./tests/helpers { item, score, shown }
+
+const sample_table = """
   北 běi
   京 jīng
   大 dà
@@ -29,33 +31,28 @@ const entries = """
   ん n' 50%
   """
 
-fn item(text: Str) -> Item { Item.new(parse_table(entries), text) }
-
-fn shown(text: Str, query: Str, lines: Str = entries) -> Text? {
-  prepared = Item.new(parse_table(lines), text)
-  prepared.marked(try prepared.find(query))
-}
+fn sample(text: Str) -> Item { item(text, sample_table) }
 
 test "full readings, initials and characters can be mixed" {
   query =
     each("beijingdaxue", "bjdx", "bejindx", "北jing大x", "北京大学", "BeiJing ＤＸ", "běijīngdx")
-  expect shown("北京大学", query) == "[北京大学]"
+  expect shown(sample("北京大学"), query) == "[北京大学]"
 }
 
 test "plain keys find a Latin letter that has a stroke" {
-  expect Item.new(parse_table("東 đông"), "東").find("dong") is not none
-  expect shown("Łódź", "lodz") == "[Łódź]"
+  expect item("東", "東 đông").find("dong") is not none
+  expect shown(sample("Łódź"), "lodz") == "[Łódź]"
 }
 
 test "a match can be anywhere in the text, but has no holes" {
-  expect shown("北京大学", "jingda") == "北[京大]学"
-  expect shown("北京大学", each("beida", "jingbei", "eijing", "beijingg")) is none
+  expect shown(sample("北京大学"), "jingda") == "北[京大]学"
+  expect shown(sample("北京大学"), each("beida", "jingbei", "eijing", "beijingg")) is none
 }
 
 test "a word is typed as a whole, or a character at a time" {
   query = each("kyouno", "kno", "きょうの", "キョウノ", "imahino", "今hin")
-  expect shown("今日の", query) == "[今日の]"
-  expect shown("今の", "kyouno") is none
+  expect shown(sample("今日の"), query) == "[今日の]"
+  expect shown(sample("今の"), "kyouno") is none
 }
 
 test "each of a reading's tones, apostrophes and hyphens may be left off" {
@@ -68,29 +65,29 @@ test "each of a reading's tones, apostrophes and hyphens may be left off" {
     ("˙ㄉㄜ", "ㄉㄜ"),
   )
 
-  found = Item.new(parse_table("甲乙 {reading}"), "甲乙").find(query)
+  found = item("甲乙", "甲乙 {reading}").find(query)
   expect found?.pieces is some([only]) and only.kind == :full
 }
 
 test "a hyphen may be left off a reading whose digits may not" {
-  text = Item.new(parse_table("轰炸机 b-52"), "轰炸机")
+  text = item("轰炸机", "轰炸机 b-52")
   found = text.find("b52") else panic("no match")
   expect text.marked(found) == "[轰炸机]" and found.score.complete == 3
   expect text.find("b2") is none
 }
 
 test "a letter with several code points can't be left off a reading" {
-  expect shown("京", "จิง", "京 จิง") == "[京]"
-  expect shown("京", "ง", "京 จิง") is none
+  expect shown(item("京", "京 จิง"), "จิง") == "[京]"
+  expect shown(item("京", "京 จิง"), "ง") is none
 }
 
 test "a tone that's typed has to be the right one, in its place" {
-  text = Item.new(parse_table("北京 bei3jing1"), "北京")
+  text = item("北京", "北京 bei3jing1")
   expect text.find(each("bei1jing", "beijing3", "be3ijing", "bei33jing", "b3")) is none
 }
 
 test "a reading may have u: for ü, as in CC-CEDICT" {
-  text = Item.new(parse_table("策略 ce4 lu:e4"), "策略")
+  text = item("策略", "策略 ce4 lu:e4")
   found = text.find(each("celue", "celve", "celüe")) else panic("no match")
   expect text.marked(found) == "[策略]" and found.score.complete == 5
   expect found.pieces.map(piece => piece.kind) == [:full, :full]
@@ -98,24 +95,24 @@ test "a reading may have u: for ü, as in CC-CEDICT" {
 }
 
 test "a tone number may follow u:" {
-  text = Item.new(parse_table("女 nu:3\n人 ren2"), "女人")
+  text = item("女人", "女 nu:3\n人 ren2")
   expect text.find(each("nvren", "nuren"))?.score.complete == 5
   expect text.find("nv3ren")?.score.complete == 6
   expect text.find("nv2ren") is none
 }
 
 test "a commonness in full width isn't taken for a syllable" {
-  text = Item.new(parse_table("今日 kyou {each("90％", "９０％", "９０% ＃today")}"), "今日中")
+  text = item("今日中", "今日 kyou {each("90％", "９０％", "９０% ＃today")}")
   found = text.find("kyou") else panic("no match")
   expect text.marked(found) == "[今日]中" and found.score.rarity == 10
 }
 
 test "a comment isn't taken for a syllable" {
-  expect shown("今日", "kyou", "今日 kyou {each("#today", "＃today")}") == "[今日]"
+  expect shown(item("今日", "今日 kyou {each("#today", "＃today")}"), "kyou") == "[今日]"
 }
 
 test "a number can be a syllable, if it's the only one or has a commonness after it" {
-  expect shown("第1十", "dai110", "第1 dai 1 100%\n十 10") == "[第1十]"
+  expect shown(item("第1十", "第1 dai 1 100%\n十 10"), "dai110") == "[第1十]"
 }
 
 test "an entry that's added by a call may have what would be a slip in a table's text" {
@@ -135,38 +132,37 @@ test "a full-width bar is a character of a word that's added by a call" {
 }
 
 test "a character whose reading is only a hyphen still has to be typed" {
-  text = Item.new(parse_table("一 -"), "a一b")
+  text = item("a一b", "一 -")
   expect text.find("a-b") is not none
   expect text.find("ab") is none
 }
 
 test "a reading with 2^200 spellings is matched without listing them" {
-  text = Item.new(parse_table("啊 {"a1-".repeat(100)}"), "啊")
+  text = item("啊", "啊 {"a1-".repeat(100)}")
   expect text.find("a1a-".repeat(50))?.score.complete == 150
 }
 
 test "spaces and punctuation in the text needn't be typed" {
-  expect shown("《北京·大学》", "bjdx") == "《[北京]·[大学]》"
-  expect shown("《北京·大学》", "《bj·d") == "[《北京·大]学》"
-  expect shown("ラーメン", "ramen") == "[ラ]ー[メン]"
-  expect shown("Café 北京", "cafebj") == "[Café] [北京]"
+  expect shown(sample("《北京·大学》"), "bjdx") == "《[北京]·[大学]》"
+  expect shown(sample("《北京·大学》"), "《bj·d") == "[《北京·大]学》"
+  expect shown(sample("ラーメン"), "ramen") == "[ラ]ー[メン]"
+  expect shown(sample("Café 北京"), "cafebj") == "[Café] [北京]"
 }
 
 test "a separator in the query can only come between characters" {
-  expect shown("西安", each("xian", "xi'an", "xi an", " xi-an ")) == "[西安]"
-  expect shown("先", "xi'an") is none
+  expect shown(sample("西安"), each("xian", "xi'an", "xi an", " xi-an ")) == "[西安]"
+  expect shown(sample("先"), "xi'an") is none
 }
 
 test "an apostrophe or a hyphen matches, whichever form of it the table or the keyboard has" {
-  text =
-    Item.new(parse_table("禁煙 kin’en\n恋愛 ren'ai\n新大阪 shin\u{2010}osaka"), "禁煙恋愛新大阪")
+  text = item("禁煙恋愛新大阪", "禁煙 kin’en\n恋愛 ren'ai\n新大阪 shin\u{2010}osaka")
   expect text.find(each("kin'en", "ren’ai", "shin-osaka", "shinosaka")) is not none
-  expect shown("西安", each("xi‘an", "xiʼan")) == "[西安]"
-  expect shown("Hawaiʻi", "hawaii") == "[Hawai]ʻ[i]"
+  expect shown(sample("西安"), each("xi‘an", "xiʼan")) == "[西安]"
+  expect shown(sample("Hawaiʻi"), "hawaii") == "[Hawai]ʻ[i]"
 }
 
 test "the pieces say what each part of the query stands for" {
-  expect item("老北京大学").find("bei j大")?.pieces == some([
+  expect sample("老北京大学").find("bei j大")?.pieces == some([
     Piece { kind: :full, query: Span { start: 0, end: 3 }, text: Span { start: 3, end: 6 } },
     Piece { kind: :separator, query: Span { start: 3, end: 4 }, text: Span { start: 6, end: 6 } },
     Piece { kind: :shortened, query: Span { start: 4, end: 5 }, text: Span { start: 6, end: 9 } },
@@ -175,15 +171,15 @@ test "the pieces say what each part of the query stands for" {
 }
 
 test "a highlight takes all of a character or none of it" {
-  expect shown("葛\u{e0100}西", each("ge", "葛")) == "[葛\u{e0100}]西"
-  expect shown("cafe\u{301}s", "cafe") == "[cafe\u{301}]s"
-  expect shown("👨‍👩‍👧", "👩") is none
-  expect shown("🇯🇵🇪🇸", "🇵🇪") is none
-  expect shown("か\u{3099}", "か") is none
+  expect shown(sample("葛\u{e0100}西"), each("ge", "葛")) == "[葛\u{e0100}]西"
+  expect shown(sample("cafe\u{301}s"), "cafe") == "[cafe\u{301}]s"
+  expect shown(sample("👨‍👩‍👧"), "👩") is none
+  expect shown(sample("🇯🇵🇪🇸"), "🇵🇪") is none
+  expect shown(sample("か\u{3099}"), "か") is none
 }
 
 test "each highlight is marked with just what the caller gives" {
-  text = item("《北京·大学》")
+  text = sample("《北京·大学》")
   found = text.find("bjdx") else panic("no match")
   expect text.marked(found, "<em>", "</em>") == "《<em>北京</em>·<em>大学</em>》"
   expect text.marked(found, "【", "】") == "《【北京】·【大学】》"
@@ -194,90 +190,90 @@ test "each highlight is marked with just what the caller gives" {
 
 test "an empty query matches any text, and highlights nothing" {
   text = each("", "北京")
-  expect shown(text, each("", " ")) == text
+  expect shown(sample(text), each("", " ")) == text
 }
 
 // Generated texts repeat themselves, which is the slowest case, so this keeps them short.
 type Title = Text where it.size <= 300
 
 test "any text is found by its own characters" (text: Title) {
-  expect shown(text, text) == if text.is_empty() { "" } else { "[{text}]" }
+  expect shown(sample(text), text) == if text.is_empty() { "" } else { "[{text}]" }
 }
 
 test "a full reading beats initials that spell out a commoner character" {
-  text = item("安阿")
+  text = sample("安阿")
   expect text.find("an") is some(full)
     and text.find("a") is some(initial)
     and full.score.beats(initial.score)
 }
 
-fn score(text: Str, query: Str) -> Score { item(text).find(query)?.score else panic("no match") }
-
 test "separators and punctuation don't lift initials above a full reading" {
   initials = each("aoin", "a o i n", "a-o'i n ", "   aoin")
-  expect score("あおいの", "aoino").beats(score("あおいの", initials))
-  expect score("あ お い の", "aoino").beats(score("あ お い の", initials))
-  expect score("あ・お・い・の", "aoino").beats(score("あ・お・い・の", "a・o・i・n"))
-  expect score("《安》", "an").beats(score("《安》", "《a》"))
+  expect score(sample("あおいの"), "aoino").beats(score(sample("あおいの"), initials))
+  expect score(sample("あ お い の"), "aoino").beats(score(sample("あ お い の"), initials))
+  expect score(sample("あ・お・い・の"), "aoino")
+    .beats(score(sample("あ・お・い・の"), "a・o・i・n"))
+  expect score(sample("《安》"), "an").beats(score(sample("《安》"), "《a》"))
 }
 
 test "a full reading beats initials that only leave off its punctuation" {
-  expect score("鍵のき", "きー").beats(score("鍵のき", each("き", "き - ")))
-  expect score("んあのna", "n'a").beats(score("んあのna", each("na", "n a")))
+  expect score(sample("鍵のき"), "きー").beats(score(sample("鍵のき"), each("き", "き - ")))
+  expect score(sample("んあのna"), "n'a").beats(score(sample("んあのna"), each("na", "n a")))
 }
 
 test "initials don't win by a hyphen that happens to complete another reading" {
-  text = Item.new(parse_table("鍵 きー 10%\n木 き-\n絵 え"), "鍵絵と木絵")
+  text = item("鍵絵と木絵", "鍵 きー 10%\n木 き-\n絵 え")
   expect text.find("きー-え") is some(full)
     and text.find("き-え") is some(initials)
     and full.score.beats(initials.score)
 }
 
 test "a separator that stands for nothing leaves the score as it was" {
-  expect score("あおい", each("a o i", " aoi ", "a'o-i")) == score("あおい", "aoi")
-  expect score("《「あおい」》", each(" aoi", "--a o i")) == score("《「あおい」》", "aoi")
+  expect score(sample("あおい"), each("a o i", " aoi ", "a'o-i")) == score(sample("あおい"), "aoi")
+  expect score(sample("《「あおい」》"), each(" aoi", "--a o i"))
+    == score(sample("《「あおい」》"), "aoi")
 }
 
 test "of two full readings, a separator may favor either" {
   // A space that matches the text's own leaves less unmatched.
-  expect score("あ お", "a o").beats(score("あ お", "ao"))
+  expect score(sample("あ お"), "a o").beats(score(sample("あ お"), "ao"))
 
   // A space rules out 先, which leaves the rarer 西安.
-  expect score("西安先", "xian").beats(score("西安先", "xi an"))
+  expect score(sample("西安先"), "xian").beats(score(sample("西安先"), "xi an"))
 }
 
-fn ranked(texts: [Text], query: Str, limit: Size? = none) -> Text {
-  items = texts.map(text => item(text))
+fn ranked_samples(texts: [Text], query: Str, limit: Size? = none) -> Text {
+  items = texts.map(text => sample(text))
   search(items, query, limit).map(hit => items[hit.index].marked(hit.found)).join(" ")
 }
 
 test "a more complete match comes first, even if its reading is rarer" {
-  expect ranked(["先", "北京", "西安"], "xi") == "[西]安 [先]"
-  expect ranked(["阿の", "安"], "an") == "[安] [阿の]"
+  expect ranked_samples(["先", "北京", "西安"], "xi") == "[西]安 [先]"
+  expect ranked_samples(["阿の", "安"], "an") == "[安] [阿の]"
 }
 
 test "an apostrophe favors a reading that has it, and not a text that has it" {
-  expect ranked(["na", "n'a", "んあ"], "n'a") == "[んあ] [na] [n'a]"
+  expect ranked_samples(["na", "n'a", "んあ"], "n'a") == "[んあ] [na] [n'a]"
 }
 
 test "a commoner reading comes first, and a word can make a rare one common" {
-  expect ranked(["行", "北京银行", "杭州"], "hang") == "[杭]州 北京银[行] [行]"
+  expect ranked_samples(["行", "北京银行", "杭州"], "hang") == "[杭]州 北京银[行] [行]"
 }
 
 test "then come the items with less left over, and those that match earlier" {
-  expect ranked(["北京大学", "老北京", "北京人", "北京"], "bj")
+  expect ranked_samples(["北京大学", "老北京", "北京人", "北京"], "bj")
     == "[北京] [北京]人 老[北京] [北京]大学"
 }
 
 test "items that tie stay in their order" {
-  expect ranked(["北3", "北1", "北2"], "bei") == "[北]3 [北]1 [北]2"
+  expect ranked_samples(["北3", "北1", "北2"], "bei") == "[北]3 [北]1 [北]2"
 }
 
 test "a limit keeps the best" {
-  expect ranked(["北京大学", "北3", "北1", "北"], "b", 2) == "[北] [北]3"
-  expect ranked(["北"], "b", 0) == ""
-  expect ranked(["北"], "b", 9) == "[北]"
-  expect ranked([], "b") == ""
+  expect ranked_samples(["北京大学", "北3", "北1", "北"], "b", 2) == "[北] [北]3"
+  expect ranked_samples(["北"], "b", 0) == ""
+  expect ranked_samples(["北"], "b", 9) == "[北]"
+  expect ranked_samples([], "b") == ""
 }
 
 test "each of a hundred spaces at the start of a query has its piece" {
@@ -298,7 +294,7 @@ test "where several leading separators could match the text's, a limit doesn't c
     ("a b 北京", " ".repeat(100), "98"),
   )
 
-  hits = search([item(text), item("西安西安西安")], query, each(none, some(1)))
+  hits = search([sample(text), sample("西安西安西安")], query, each(none, some(1)))
   entered = hits[0].found.pieces.filter(piece => piece.kind == :itself)
   expect entered.map(piece => "{piece.query.start}").join(" ") == matched
 }

@@ -1,4 +1,5 @@
 import random { Rng }
+import /tests/helpers { one_of }
 
 test "each line is added as an entry" {
   var expected = Table.new()
@@ -79,8 +80,6 @@ const numbers: List<Text> = ["0", "90", "９0", "1234567890", "０.９", "0．9"
 const sounds: List<Text> = [
   "kyou", "bei3", "3d", ".", "．", "1.2．3", "-1", "九", "²", "c#", "％a", "a|b", "a｜b",
 ]
-
-fn one_of(edit rng: Rng, choices: [Text]) -> Text { choices[rng.below(choices.size)] }
 
 fn in_mixed_width(edit rng: Rng, ascii: Str) -> Text {
   var mixed = ""

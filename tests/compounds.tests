@@ -1,17 +1,10 @@
 // Examples of typing a character such as Ⅶ, ⑫ or ﬁ as the letters and digits that it stands for.
-import readings { Item, Score, Table, parse_table, search }
+import readings { Item, Score, Table, search }
 import unicode
-
-fn item(text: Str, lines: Str = "", romaji: Bool = false) -> Item {
-  Item.new(parse_table(lines, romaji), text)
-}
-
-fn shown(text: Item, query: Str) -> Text? { text.marked(try text.find(query)) }
-
-fn score(text: Item, query: Str) -> Score { text.find(query)?.score else panic("no match") }
+import ./helpers { item, romaji_item, score, shown }
 
 test "a numeral is typed as its letters, or as itself" {
-  text = item("ファイナルファンタジーⅦ", romaji: true)
+  text = romaji_item("ファイナルファンタジーⅦ")
   expect shown(text, "fantajivii") == "ファイナル[ファンタジーⅦ]"
   expect score(text, "fantajivii").complete == 10
   for (query, complete) in [("VII", 3), ("ｖｉｉ", 3), ("Ⅶ", 1)] {
@@ -87,7 +80,7 @@ test "a match may begin or end among the letters, and highlights the whole chara
 }
 
 // Each hit is shown with the number of characters that it leaves unmatched.
-fn ranked(items: [Item], query: Str, limit: Size? = none) -> List<Text> {
+fn ranked_with_unmatched(items: [Item], query: Str, limit: Size? = none) -> List<Text> {
   search(items, query, limit).map(hit => {
     "{items[hit.index].marked(hit.found)} {hit.found.score.unmatched}"
   })
@@ -95,11 +88,11 @@ fn ranked(items: [Item], query: Str, limit: Size? = none) -> List<Text> {
 
 test "the sequel that was typed comes first" {
   rockies = ["Rocky Ⅷ", "Rocky Ⅶ"].map(text => item(text))
-  expect ranked(rockies, "rockyvii") == ["[Rocky] [Ⅶ] 1", "[Rocky] [Ⅷ] 2"]
-  expect ranked(rockies, "rockyvii", 1) == ["[Rocky] [Ⅶ] 1"]
+  expect ranked_with_unmatched(rockies, "rockyvii") == ["[Rocky] [Ⅶ] 1", "[Rocky] [Ⅷ] 2"]
+  expect ranked_with_unmatched(rockies, "rockyvii", 1) == ["[Rocky] [Ⅶ] 1"]
 
-  quests = ["Ⅷ", "Ⅶ", "Ⅵ", "Ⅴ"].map(number => item("ドラゴンクエスト{number}", romaji: true))
-  expect ranked(quests, "kuesuto v") == [
+  quests = ["Ⅷ", "Ⅶ", "Ⅵ", "Ⅴ"].map(number => romaji_item("ドラゴンクエスト{number}"))
+  expect ranked_with_unmatched(quests, "kuesuto v") == [
     "ドラゴン[クエストⅤ] 4",
     "ドラゴン[クエストⅧ] 5",
     "ドラゴン[クエストⅦ] 5",
@@ -108,13 +101,13 @@ test "the sequel that was typed comes first" {
 
   scores = search(quests, "kuesuto v").map(hit => hit.found.score)
   expect scores.all(each => each.complete == 8 and each.leading == 4)
-  expect ranked(quests, "kuesuto vii", 1) == ["ドラゴン[クエストⅦ] 4"]
+  expect ranked_with_unmatched(quests, "kuesuto vii", 1) == ["ドラゴン[クエストⅦ] 4"]
 }
 
 test "the volume that was typed comes first" {
   volumes = ["第⑫卷", "第①卷"].map(text => item(text, "第 di\n卷 juan"))
-  expect ranked(volumes, "di1") == ["[第①]卷 1", "[第⑫]卷 2"]
-  expect ranked(volumes, "di12juan") == ["[第⑫卷] 0"]
+  expect ranked_with_unmatched(volumes, "di1") == ["[第①]卷 1", "[第⑫]卷 2"]
+  expect ranked_with_unmatched(volumes, "di12juan") == ["[第⑫卷] 0"]
 }
 
 test "a character is unmatched once, whichever of its letters are left off" {
@@ -125,7 +118,7 @@ test "a character is unmatched once, whichever of its letters are left off" {
 }
 
 test "a character is matched by all of its letters, or by a shortened reading" {
-  expect ranked([item("Ⅶ", "Ⅶ seven")], each("v i i", "s", "Ⅶ")) == ["[Ⅶ] 0"]
+  expect ranked_with_unmatched([item("Ⅶ", "Ⅶ seven")], each("v i i", "s", "Ⅶ")) == ["[Ⅶ] 0"]
 }
 
 // Each piece is shown as its kind, its part of the query and its part of the text.
@@ -150,10 +143,10 @@ test "a separator doesn't reach past letters that weren't typed" {
 }
 
 test "ん and っ don't look at a character's letters, but do at its entries" {
-  expect item("サン㎆", romaji: true).find("sammb") is none
-  expect item("サン㎆", romaji: true).find("sanmb") is not none
-  expect item("アッ㎞", romaji: true).find("akkm") is none
-  expect item("サン㎆", "㎆ メガ", romaji: true).find("sammb") is not none
+  expect romaji_item("サン㎆").find("sammb") is none
+  expect romaji_item("サン㎆").find("sanmb") is not none
+  expect romaji_item("アッ㎞").find("akkm") is none
+  expect romaji_item("サン㎆", "㎆ メガ").find("sammb") is not none
 }
 
 test "every covered character is found by each run of its letters" {

@@ -1,15 +1,8 @@
 // Tables, titles and queries as they're printed in books or pasted from the web.
 import random { Rng }
-import readings { Item, Score, Table, parse_table }
+import readings { Item, Score, Table }
 import unicode
-
-fn item(text: Str, lines: Str = "", romaji: Bool = false) -> Item {
-  Item.new(parse_table(lines, romaji), text)
-}
-
-fn shown(text: Item, query: Str) -> Text? { text.marked(try text.find(query)) }
-
-fn score(text: Item, query: Str) -> Score { text.find(query)?.score else panic("no match") }
+import ./helpers { item, one_of, romaji_item, score, shown }
 
 test "pinyin from a textbook is typed with plain keys" {
   text = item("中国好", "中 zhōnɡ\n国 ɡuó\n好 hɑ̌o")
@@ -21,8 +14,6 @@ test "a title or a query may have a textbook's letters" {
   expect shown(item("bɑɡ"), "bag") == "[bɑɡ]"
   expect shown(item("BAG"), "bɑɡ") == "[BAG]"
 }
-
-fn one_of(edit rng: Rng, choices: [Text]) -> Text { choices[rng.below(choices.size)] }
 
 // Each way that pinyin prints the letter of a key. This asks no library what a letter is built on.
 table shapes_of(key: Char) -> List<Text> {
@@ -85,9 +76,9 @@ test "every form of apostrophe works as the plain one, in a table, a title and a
     ("Ⅶ", "v'ii"),
   )
 
-  expected = score(item(title, lines, romaji: true), query)
+  expected = score(romaji_item(title, lines), query)
   for written in apostrophes {
-    text = item(title.replace("'", written), lines.replace("'", written), romaji: true)
+    text = romaji_item(title.replace("'", written), lines.replace("'", written))
     for typed in apostrophes + ["'"] {
       expect text.find(query.replace("'", typed))?.score == expected
     }
@@ -95,28 +86,28 @@ test "every form of apostrophe works as the plain one, in a table, a title and a
 }
 
 test "a decorative ﾟ doesn't hide the character before it" {
-  text = item("東京ﾟ･*:.｡", "東京 とう きょう", romaji: true)
+  text = romaji_item("東京ﾟ･*:.｡", "東京 とう きょう")
   for query in ["東京", "tokyo"] {
     expect shown(text, query) == "[東京]ﾟ･*:.｡" and score(text, query).unmatched == 6
   }
 
   expect shown(text, "東京゜") == "[東京ﾟ]･*:.｡"
   expect score(text, "東京゜").complete == 2 and score(text, "東京゜").marks == 1
-  expect shown(item("ありがとうﾟ+.", romaji: true), "arigatou") == "[ありがとう]ﾟ+."
-  expect shown(item("Loveﾟ+.", romaji: true), "love") == "[Love]ﾟ+."
+  expect shown(romaji_item("ありがとうﾟ+."), "arigatou") == "[ありがとう]ﾟ+."
+  expect shown(romaji_item("Loveﾟ+."), "love") == "[Love]ﾟ+."
 
-  face = item("(ﾟДﾟ)", romaji: true)
+  face = romaji_item("(ﾟДﾟ)")
   expect shown(face, "д") == "(ﾟ[Д]ﾟ)"
   expect score(face, "д") == Score { complete: 1, rarity: 0, unmatched: 4, leading: 2 }
 }
 
 test "a half-width mark is a symbol after a kana that it can't voice" {
-  text = item("あﾞー", romaji: true)
+  text = romaji_item("あﾞー")
   expect shown(text, "あ") == "[あ]ﾞー" and score(text, "あ").unmatched == 2
 }
 
 test "a half-width mark still voices a kana that it can" {
-  text = item("ﾊﾟﾝ", romaji: true)
+  text = romaji_item("ﾊﾟﾝ")
   query = each("pan", "パン")
   expect shown(text, query) == "[ﾊﾟﾝ]" and score(text, query).unmatched == 0
   expect text.find("han") is none

@@ -3,6 +3,7 @@
 import random { Rng }
 import readings { Item, Kind, Match, Score, Table }
 import unicode
+import ./helpers { one_of }
 import ./romaji_model { Setting }
 
 // Each of these is one character, though some have two code points. A world's readings are made of
@@ -99,8 +100,6 @@ fn with_way(take score: Score, way: Way) -> Score {
 fn some_of(edit rng: Rng, choices: [Text], least: Int, most: Int) -> List<Text> {
   List.filled_by(least + rng.below(most - least + 1), _ => one_of(edit rng, choices))
 }
-
-fn one_of(edit rng: Rng, choices: [Text]) -> Text { choices[rng.below(choices.size)] }
 
 fn written(edit rng: Rng, characters: [Text]) -> List<Text> {
   characters.map(plain => one_of(edit rng, other_forms(plain) + [plain]))
