@@ -1,6 +1,7 @@
 // Searches a large collection, a very long text and a very ambiguous one, and prints the times.
 import random { Rng }
 import readings { Item, Table }
+import ./timing { best_of_three }
 
 const character_count = 20_000
 const title_count = 100_000
@@ -41,7 +42,8 @@ fn timed<T: Owned>(label: Str, work: fn() -> T) -> T {
   answer
 }
 
-fn check(label: Str, passes: fn() -> Bool) {
+// The time is printed, but has no limit.
+fn check_answer(label: Str, passes: fn() -> Bool) {
   if not timed(label, passes) { panic("the answer was wrong") }
 }
 
@@ -63,16 +65,8 @@ fn check_lead(label: Str, items: [Item], lead: Str) {
   }
 }
 
-// This is the best of three runs, since a busy machine can hold up any one of them.
 fn time_to_search(items: [Item], query: Str) -> Duration {
-  var times = [0s; 3]
-  for edit taken in times {
-    start = Clock.monotonic()
-    if readings.search(items, query, limit: 10).size != 10 { panic("the answer was wrong") }
-    taken = Clock.monotonic() - start
-  }
-
-  min(times[0], min(times[1], times[2]))
+  best_of_three(() => readings.search(items, query, limit: 10).size == 10)
 }
 
 // Every other title ends in a numeral, and then each one is nothing but compounds.
@@ -81,29 +75,29 @@ fn check_compounds(table: Table, items: [Item]) {
     Item.new(table, items[i].text + if i % 2 == 0 { "Ⅶ" } else { "" })
   })
 
-  check("numbered titles", () => readings.search(numbered, "vii").size == title_count / 2)
+  check_answer("numbered titles", () => readings.search(numbered, "vii").size == title_count / 2)
   check_lead("spaces and numerals", numbered[..20_000], " ".repeat(100))
 
   numerals = List.filled(title_count, Item.new(table, "ⅡⅢⅣⅥⅦⅧⅨⅪⅫ⑫"))
-  check("only numerals", () => readings.search(numerals, "xii12").size == title_count)
+  check_answer("only numerals", () => readings.search(numerals, "xii12").size == title_count)
 
   long = Item.new(table, "ﬃⅧ".repeat(10_000) + "⑫")
-  check("a long text of compounds", () => long.find("viii12") is not none)
+  check_answer("a long text of compounds", () => long.find("viii12") is not none)
 
   repeated = Item.new(table, "Ⅱ".repeat(1000))
-  check("a repeated numeral", () => repeated.find("i".repeat(2000))?.score.unmatched == 0)
-  check("spaces in a numeral", () => repeated.find("i{" ".repeat(2000)}x") is none)
+  check_answer("a repeated numeral", () => repeated.find("i".repeat(2000))?.score.unmatched == 0)
+  check_answer("spaces in a numeral", () => repeated.find("i{" ".repeat(2000)}x") is none)
 }
 
 // Unicode takes a run of half-width marks or of joiners as one character, however long it is.
 fn check_marks() {
   run = 200_000
-  check("a run of half-width marks", () => {
+  check_answer("a run of half-width marks", () => {
     Item.new(Table.new(), "ﾊ" + "ﾟ".repeat(run)).find("パ")?.score.unmatched == run - 1
   })
 
   marks = "\u{200d}".repeat(run) + "\u{feff}\u{200b}".repeat(run)
-  check("a run of invisible marks", () => {
+  check_answer("a run of invisible marks", () => {
     table = readings.parse_table("{marks}北 {marks}bei {marks}20%") catch _ { return false }
     Item.new(table, "北").find("bei")?.score.rarity == 80
   })
@@ -123,12 +117,15 @@ fn main() {
     last.map(syllable).join(""),
     last.map(n => copy syllable(n).first_bytes(1)).join(""),
   ] {
-    check(query, () => readings.search(items, query, limit: 10).first()?.index == title_count - 1)
+    check_answer(
+      query,
+      () => readings.search(items, query, limit: 10).first()?.index == title_count - 1,
+    )
   }
 
-  check("one letter", () => readings.search(items, "s", limit: 10).size == 10)
-  check("a pasted page", () => readings.search(items, "ba ".repeat(100_000)).is_empty())
-  check(
+  check_answer("one letter", () => readings.search(items, "s", limit: 10).size == 10)
+  check_answer("a pasted page", () => readings.search(items, "ba ".repeat(100_000)).is_empty())
+  check_answer(
     "a hundred spaces",
     () => readings.search(items[..10_000], " ".repeat(100) + "v").is_empty(),
   )
@@ -149,10 +146,10 @@ fn main() {
   book = random_title(edit rng, 100_000)
   text = book.map(character).join("")
   for query in [text, book.map(syllable).join("")] {
-    check("a long text", () => Item.new(table, text).find(query)?.score.unmatched == 0)
+    check_answer("a long text", () => Item.new(table, text).find(query)?.score.unmatched == 0)
   }
 
   for reading in ["a", "aa", "aaa"] { table.add("あ", reading) }
   ambiguous = Item.new(table, "あ".repeat(1000))
-  check("an ambiguous text", () => ambiguous.find("a".repeat(2000))?.score.unmatched == 0)
+  check_answer("an ambiguous text", () => ambiguous.find("a".repeat(2000))?.score.unmatched == 0)
 }

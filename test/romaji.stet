@@ -1,26 +1,19 @@
 // Times romaji on very long syllables and on large collections, against the limits in README.md.
 import random { Rng }
 import readings { Item, Table }
+import ./timing { best_of_three }
 
 const title_count = 100_000
 
-// This is the best of three runs, since a busy machine can hold up any one of them.
-fn check(label: Str, allowed: Duration, passes: fn() -> Bool) {
-  var times = [0s; 3]
-  for edit taken in times {
-    start = Clock.monotonic()
-    if not passes() { panic("the answer was wrong") }
-    taken = Clock.monotonic() - start
-  }
-
-  best = min(times[0], min(times[1], times[2]))
+fn check_answer_within(label: Str, allowed: Duration, passes: fn() -> Bool) {
+  best = best_of_three(passes)
   Console.print("{label}: {best}")
   if best > allowed { panic("that was too slow") }
 }
 
 fn check_syllable(kana: Str, typed: Str) {
   times = 200 / kana.char_count()
-  check("{kana} {times} times", 1s, () => {
+  check_answer_within("{kana} {times} times", 1s, () => {
     table = readings.parse_table("歌 {kana.repeat(times)}", romaji: true) catch _ { return false }
     Item.new(table, "歌").find(typed.repeat(times))?.pieces is some([only]) and only.kind == :full
   })
@@ -37,7 +30,7 @@ fn check_titles(kana: Str, last: Str, queries: [Text]) {
   var items = List.filled_by(title_count - 1, _ => Item.new(table, random_title(edit rng, choices)))
   items.push(Item.new(table, last))
   for query in queries {
-    check(
+    check_answer_within(
       query,
       500ms,
       () => readings.search(items, query).any(hit => hit.index == title_count - 1),
@@ -59,7 +52,7 @@ fn main() {
   check_titles("しゃっちょうふじんー", "しゃっちょうふじんー", ["shatchofujin", "t", "tt"])
 
   // What follows each っ here depends on all the rest.
-  check("a long title", 1s, () => {
+  check_answer_within("a long title", 1s, () => {
     Item.new(Table.new(romaji: true), "あ" + "っ".repeat(50_000) + "か").find("akk") is not none
   })
 }
