@@ -9,6 +9,7 @@
 pub module
 
 import ./core/characters { Character, are_in_order }
+import ./core/entries
 import ./core/lattice { Lattice }
 import ./core/leads { Lead }
 import ./core/pieces { account_for, is_whole, pieces_of }
@@ -20,8 +21,8 @@ import ./core/table_lines
 import ./core/tables
 
 pub type Table = tables.Table
-pub type Commonness = tables.Commonness
-pub type EntryError = tables.EntryError
+pub type Commonness = entries.Commonness
+pub type EntryError = entries.EntryError
 pub type LineError = table_lines.LineError
 pub type LineProblem = table_lines.LineProblem
 pub type Score = scores.Score

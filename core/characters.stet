@@ -46,29 +46,6 @@ pub fn keys(text: Str) -> List<Key> {
   unicode.graphemes(apart else text).map(key_of)
 }
 
-// Nearly all of any table is in the first two ranges, which are ruled out with no lookup.
-pub fn has_invisible(text: Str) -> Bool {
-  text.chars.any(code => {
-    code is not '\0'..='\u{7f}' | '\u{4e00}'..='\u{9fff}' and unicode.is_default_ignorable(code)
-  })
-}
-
-// Drops each invisible mark that's a character by itself. One that's part of another character,
-// such as the joiner in an emoji, stays.
-pub fn without_invisible(text: Str) -> Text {
-  var visible = "", start = 0
-  for character in split(text) {
-    codes = text[start..character.end]
-    if not codes.chars.all(unicode.is_default_ignorable) { visible.add(codes) }
-    start = character.end
-  }
-
-  visible
-}
-
-// The same for each word of a text, or else a joiner would stay as part of the space before it.
-pub fn visible_words(text: Str) -> Text { unicode.words(text).map(without_invisible).join(" ") }
-
 // Returns the byte offset that follows the first `count` characters.
 pub fn offset_after(characters: [Character], count: Size) -> Size {
   if count == 0 { 0 } else { characters[count - 1].end }
@@ -90,6 +67,12 @@ pub spec fn is_between(characters: [Character], offset: Int) -> Bool {
 pub fn is_joiner(key: Key) -> Bool { key is :single('\'' | '-') }
 
 pub fn is_latin_letter(key: Key) -> Bool { key is :single('a'..='z') }
+
+// These are most of any input. None is invisible, and none has another form but by its case, so
+// they need no lookup in Unicode's tables.
+pub fn is_ascii_or_common_han(code: Char) -> Bool {
+  code is '\0'..='\u{7f}' | '\u{4e00}'..='\u{9fff}'
+}
 
 pub spec fn has_latin_letter(symbols: [Character]) -> Bool {
   any symbol in symbols { is_latin_letter(symbol.key) }
@@ -158,9 +141,8 @@ fn are_letters_or_digits(text: Str) -> Bool {
 }
 
 fn key_of(grapheme: Str) -> Key {
-  // ASCII and the common Han characters are most of any input, and have no other forms.
   first = first_char(grapheme)
-  if first.utf8_size() == grapheme.size and first is '\0'..='\u{7f}' | '\u{4e00}'..='\u{9fff}' {
+  if first.utf8_size() == grapheme.size and is_ascii_or_common_han(first) {
     return :single(first.lower_ascii())
   }
 

@@ -94,12 +94,6 @@ test "an invisible code point is dropped from a character, and is optional by it
   expect split("{alone}") is [only] and only.key == :single(alone) and only.role == :punctuation
 }
 
-test "only the invisible marks that stand by themselves are taken out of a text" {
-  kept = each("👨‍👩‍👧", "葛\u{e0100}", "❤\u{fe0f}", "a\u{200c}", "\u{1100}\u{1160}", "ﾊﾟ", "東ﾟ")
-  expect without_invisible("\u{fe0f}\u{200d}{kept}\u{200b}\u{200d}{kept}\u{3164}") == kept + kept
-  expect without_invisible("e\u{200b}\u{301}") == "e\u{301}"
-}
-
 test "marks that make another letter still count" {
   expect keys("a\u{20dd}") != keys("a")
   expect keys("が") != keys("か")

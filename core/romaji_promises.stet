@@ -1,20 +1,21 @@
 // Why turning romaji on only adds matches, each of which needs a Latin letter. This file is only
 // here for its proofs.
 import ./characters { Character, has_latin_letter }
+import ./entries { Commonness }
 import ./lattice { Lattice }
 import ./routes
 import ./steps { Step, is_route, is_step }
-import ./tables { Commonness, Table }
+import ./tables { Table }
 
 pub data Addition { word: Text, reading: Text, commonness: Commonness }
 
 // Two tables get the same entries, one with romaji and one without. It only fails if one of the
 // entries is refused.
-pub fn romaji_only_adds(entries: [Addition], text: Str, query: [Character]) -> Bool {
+pub fn romaji_only_adds(additions: [Addition], text: Str, query: [Character]) -> Bool {
   claim if succeeds { result }
 
   var off = Table.new(), on = Table.new(romaji: true)
-  for entry in entries {
+  for entry in additions {
     invariant on.adds_romaji_to(off)
 
     off.add(entry.word, entry.reading, entry.commonness)

@@ -1,7 +1,7 @@
 // Reads a table from text, with an entry on each line.
 import unicode
-import ./characters { has_invisible, visible_words }
-import ./tables { Commonness, EntryError, Table }
+import ./entries { Commonness, EntryError, visible_fields }
+import ./tables { Table }
 
 pub type LineProblem = bad_commonness | bad_entry(EntryError)
 
@@ -27,7 +27,7 @@ pub fn parse(text: Str, romaji: Bool = false) -> Table fails LineError {
 }
 
 fn add_line(edit table: Table, line: Str) fails LineProblem {
-  visible: Text? = if has_invisible(line) { visible_words(line) } else { none }
+  visible = visible_fields(line)
   var fields = unicode.words(visible else line)
   if fields.find_where(begins_comment) is some(comment) { fields.truncate(comment) }
   if fields.is_empty() { return }

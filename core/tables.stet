@@ -1,6 +1,6 @@
 // The user's table of readings, and the search for its words in a text.
-import unicode
-import ./characters { Character, Key, has_invisible, is_joiner, visible_words, without_invisible }
+import ./characters { Character, Key }
+import ./entries { Commonness, EntryError }
 import ./graphs { Graph }
 import ./kana
 import ./lattice { Lattice, Placed }
@@ -10,24 +10,6 @@ import ./spelling { Written }
 import ./title_kana
 
 part table_proofs
-
-// How common a reading is, from 0 to 100. A good choice is the percentage of the time that the word
-// is read that way.
-pub type Commonness = Int where 0 <= it <= 100
-
-pub type EntryError = empty_word | empty_reading | uneven(parts: Size, syllables: Size)
-
-EntryError is Shown {
-  fn text(self) -> Text {
-    match self {
-      :empty_word => "the word, or a part of it, is empty"
-      :empty_reading => "the word has no reading"
-      :uneven(parts, syllables) =>
-        "the word has {parts.with_noun("part", "parts")}, but its reading has "
-          + syllables.with_noun("syllable", "syllables")
-    }
-  }
-}
 
 // The node that follows each node and key.
 type Children = Map<(Size, Key), Size>
@@ -77,7 +59,7 @@ pub fn Table.add(edit self, word: Str, reading: Str, commonness: Commonness = 10
   claim @has_romaji == old @has_romaji
 
   // The word gains the entry's readings and loses none, and no other word changes.
-  claim if parse_entry(word, reading, commonness) returns entry {
+  claim if entries.parse(word, reading, commonness) returns entry {
     succeeds and every other: List<Key> {
       gains(
         (old self).readings_of(other),
@@ -88,7 +70,7 @@ pub fn Table.add(edit self, word: Str, reading: Str, commonness: Commonness = 10
     }
   }
 
-  var entry = parse_entry(word, reading, commonness)
+  var entry = entries.parse(word, reading, commonness)
   if @has_romaji {
     entry.readings.append(in_romaji(entry.readings, edit @graphs))
   }
@@ -208,106 +190,5 @@ fn Table.place_words(self, edit placed: List<Placed>, text: [Character], start: 
 
       placed.push(Placed { ..entry, start: start + entry.start })
     }
-  }
-}
-
-data Entry { word: List<Key>, readings: List<Placed> }
-
-fn parse_entry(word: Str, written: Str, commonness: Commonness) -> Entry fails EntryError {
-  if not (has_invisible(word) or has_invisible(written)) {
-    return parse_visible_entry(word, written, commonness)
-  }
-
-  // Each part is taken alone, or else a joiner would stay as part of the bar before it.
-  visible_word = word.split('|').map(without_invisible).join("|")
-  parse_visible_entry(visible_word, visible_words(written), commonness)
-}
-
-fn parse_visible_entry(word: Str, written: Str, commonness: Commonness) -> Entry fails EntryError {
-  claim if succeeds {
-    every placed in result.readings { placed.reading.spellings is :written(_) }
-  }
-
-  syllables = unicode.words(written)
-  if syllables.is_empty() { fail :empty_reading }
-  parts = if syllables.size == 1 { [characters.keys(word)] } else { parts_of(word) }
-  if word.is_empty() or parts.any(part => part.is_empty()) { fail :empty_word }
-  if parts.size != syllables.size { fail :uneven(parts.size, syllables.size) }
-
-  var entry = Entry { word: [], readings: [] }
-  for i, part in parts {
-    for keys in spellings(syllables[i]) {
-      reading = Reading {
-        spellings: :written(Written { keys, optional: optional_keys(keys) }),
-        length: part.size,
-        rarity: 100 - commonness,
-      }
-
-      entry.readings.push(Placed { start: entry.word.size, reading: Frozen.of(reading) })
-    }
-
-    entry.word.extend(part)
-  }
-
-  entry
-}
-
-fn parts_of(word: Str) -> List<List<Key>> {
-  if word.has('|') { return word.split('|').map(characters.keys) }
-  characters.keys(word).map(key => [key])
-}
-
-const umlaut = "u\u{308}"
-
-// CC-CEDICT writes ü as u:, which may be typed as ü is, or as it's written.
-fn spellings(syllable: Str) -> List<List<Key>> {
-  written = unicode.nfd(unicode.lower(syllable))
-  var all = List<List<Key>>()
-  add_spellings(edit all, written)
-  if written.chars.any(mark => mark is ':' | '：') {
-    var meant = written
-    for form in ["u:", "u：", "ｕ:", "ｕ："] { meant = meant.replace(form, umlaut) }
-    add_spellings(edit all, meant)
-  }
-
-  all
-}
-
-// People type ü as u or v.
-fn add_spellings(edit all: List<List<Key>>, syllable: Str) {
-  all.push_unique(characters.keys(syllable))
-  if syllable.contains(umlaut) {
-    all.push_unique(characters.keys(syllable.replace(umlaut, "v")))
-  }
-}
-
-// Dictionaries write tones, apostrophes and hyphens, which people leave off.
-fn optional_keys(keys: [Key]) -> List<Key> {
-  is_numbered = has_only_tone_digits(keys)
-  var optional = List<Key>()
-  for key in keys {
-    is_tone = is_zhuyin_tone(key) or (is_numbered and is_digit(key))
-    if is_tone or is_joiner(key) { optional.push_unique(key) }
-  }
-
-  optional
-}
-
-// A tone number is a single digit after a sound, so the digits of "3d" and "akb48" aren't tones.
-fn has_only_tone_digits(keys: [Key]) -> Bool {
-  for i, key in keys {
-    if is_digit(key) and (i == 0 or is_digit(keys[i - 1])) { return false }
-  }
-
-  true
-}
-
-fn is_digit(key: Key) -> Bool { key is :single('0'..='9') }
-
-// Unlike pinyin's, these tone marks are characters of their own.
-fn is_zhuyin_tone(key: Key) -> Bool {
-  match key {
-    :single(mark) => mark is 'ˉ' | 'ˊ' | 'ˇ' | '\u{2cb}'
-    :cluster(parts) => parts[..] == " \u{307}"  // This is what the neutral tone's ˙ folds to.
   }
 }

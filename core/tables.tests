@@ -66,19 +66,6 @@ test "tones may be left off, and ü is typed as u or v" {
   expect found(table, "十一") == ["0..1 10 0", "1..2 1 0"]
 }
 
-test "u: has every spelling that ü would have, wherever it is, and also its own" {
-  start = each("", "l", "u", "nü3")
-  end = each("", "e4", ":", "\u{30c}")
-  written = start + each("u:", "U:", "ｕ：") + end
-  expect spellings("{start}ü{end}").all(keys => spellings(written).has(keys))
-  expect spellings(written).has(characters.keys(written))
-}
-
-test "a colon that doesn't follow u is only a colon" {
-  written = each("o:", ":u", "lv:", "lu4:")
-  expect spellings(written) == [characters.keys(written)]
-}
-
 test "an apostrophe or a hyphen in a reading may be left off" {
   var table = Table.new()
   table.add("禁煙", "kin'en")
@@ -94,57 +81,6 @@ test "every kind of apostrophe and hyphen may be left off, wherever it is" {
   expect found(table, "禁煙") == ["0..2 ({plain})kin({plain})en({plain}) 0"]
 }
 
-test "any tone may be left off, however it's written" {
-  tone = each(
-    "0",
-    "1",
-    "2",
-    "3",
-    "4",
-    "5",
-    "6",
-    "7",
-    "8",
-    "9",
-    "３",
-    "³",
-    "ˉ",
-    "ˊ",
-    "ˇ",
-    "\u{02cb}",
-    "˙",
-  )
-  expect spellings("si{tone}") == [characters.keys("si{tone}")]
-  expect optional_keys(characters.keys("si{tone}")) == characters.keys(tone)
-}
-
-test "the digits of a number have to be typed" {
-  expect optional_keys(characters.keys(each("1", "3d", "akb48", "10no1"))).is_empty()
-}
-
-test "a mark may be left off whatever else is in the reading" {
-  mark = each("-", "'", "ˉ", "ˊ", "ˇ", "\u{2cb}", "˙")
-  rest = characters.keys(each("b", "b52", "3d", "10", "きー", "จิง", "lu:"))
-  for at in 0..=rest.size {
-    optional = optional_keys(rest[..at] + characters.keys(mark) + rest[at..])
-    expect optional.filter(key => not is_digit(key)) == characters.keys(mark)
-  }
-}
-
-test "nothing but a mark may be left off, in any script" {
-  set_time_limit(120s)
-  marks = characters.keys("0123456789'-ˉˊˇ\u{2cb}˙")
-  for code in 0..0x2_0000 {
-    symbol = Char.of(u32(code)) else continue
-
-    // A combining code point makes a cluster with what's before it.
-    for base in ["จ", "˙"] {
-      keys = characters.keys("{base}{symbol}")
-      expect Set.of(optional_keys(keys)) == Set.of(keys.filter(key => marks.has(key)))
-    }
-  }
-}
-
 test "an entry that can't be lined up with its word is refused" {
   var table = Table.new()
   expect table.add("", each("a", "a b")) fails :empty_word
@@ -156,7 +92,7 @@ test "an entry that can't be lined up with its word is refused" {
 
 test "any word is found in itself, once its invisible characters are gone" (word: Text) {
   var table = Table.new()
-  visible = characters.without_invisible(word)
+  visible = entries.without_invisible(word)
   if visible.is_empty() {
     expect table.add(word, "a") fails :empty_word
     return
