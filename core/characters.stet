@@ -2,6 +2,7 @@
 // Items, queries and readings all go through here, so they always agree.
 import text_search
 import unicode
+import ./graphemes
 
 // What a character is compared by. Nearly every key is one code point, and needs no allocation.
 pub type Key = single(Char) | cluster(Frozen<Text>)
@@ -24,26 +25,25 @@ pub fn Character.letters(self) -> [u8] {
 pub fn split(text: Str) -> List<Character> {
   claim are_in_order(result) and offset_after(result, result.size) == text.size
 
-  var characters = List<Character>(), end = 0
-  apart = with_marks_apart(text)
-  var graphemes = unicode.graphemes(apart else text)
-  while end < text.size {
-    // The characters so far cover just the bytes before `end`.
-    invariant are_in_order(characters) and offset_after(characters, characters.size) == end
+  var characters = List<Character>()
+  spec var covered = 0
+  graphemes.for_each(text, (grapheme, end) => {
+    // The characters so far cover just the bytes before this one.
+    invariant are_in_order(characters) and offset_after(characters, characters.size) == covered
 
-    grapheme = graphemes.next() else panic("graphemes cover all of a text")
-    end += grapheme.size
     key = key_of(grapheme)
     role = role_of(key, first_char(grapheme))
     characters.push(Character { key, role, end, is_compound: is_compound(key, grapheme) })
-  }
+    spec covered = end
+  })
 
   characters
 }
 
 pub fn keys(text: Str) -> List<Key> {
-  apart = with_marks_apart(text)
-  unicode.graphemes(apart else text).map(key_of)
+  var found = List<Key>()
+  graphemes.for_each(text, (grapheme, _) => found.push(key_of(grapheme)))
+  found
 }
 
 // Returns the byte offset that follows the first `count` characters.
@@ -63,7 +63,7 @@ pub spec fn is_between(characters: [Character], offset: Int) -> Bool {
   offset == 0 or any character in characters { character.end == offset }
 }
 
-// Returns true for every form of apostrophe and hyphen.
+// A joiner is an apostrophe or a hyphen, in any of its forms.
 pub fn is_joiner(key: Key) -> Bool { key is :single('\'' | '-') }
 
 pub fn is_latin_letter(key: Key) -> Bool { key is :single('a'..='z') }
@@ -82,43 +82,10 @@ pub spec fn without_separators(query: [Character]) -> [Character] {
   query.filter(symbol => symbol.role != :separator)
 }
 
-// Unicode joins a half-width ﾞ or ﾟ to whatever comes before it, even as a decoration. So each one
-// that doesn't voice a kana becomes ゛ or ゜, which stands alone and has as many bytes. A text with
-// neither mark gives none, to save a copy.
-fn with_marks_apart(text: Str) -> Text? {
-  claim if result is some(apart) { apart.size <= text.size }
-
-  // Both marks begin with this byte, which few texts have.
-  if not (text.bytes.has(0xef) and text.chars.any(code => code is 'ﾞ' | 'ﾟ')) { return none }
-  var apart = "", before = ' '
-  for code in text.chars {
-    apart.push_char(match code {
-      'ﾞ' if not can_voice(before, code) => '゛'
-      'ﾟ' if not can_voice(before, code) => '゜'
-      else => code
-    })
-
-    if not is_invisible_part(code) { before = code }
-  }
-
-  apart
-}
-
-fn can_voice(kana: Char, mark: Char) -> Bool {
-  // These are nearly all of the pairs in any text, and need no normalizing.
-  if kana is 'ﾊ'..='ﾎ' or (kana is 'ｶ'..='ﾄ' and mark == 'ﾞ') { return true }
-  unicode.nfkc("{kana}{mark}").char_count() == 1
-}
-
-// Returns true for a variation selector, a joiner or the like, which belongs to what's before it.
-fn is_invisible_part(code: Char) -> Bool {
-  unicode.is_default_ignorable(code) and unicode.grapheme_count("a{code}") == 1
-}
-
 fn role_of(key: Key, first: Char) -> Role {
   if first.is_space() or is_joiner(key) { return :separator }
 
-  // Unicode calls the long vowel mark a letter, but people type ラーメン as "ramen".
+  // Unicode calls ー a letter, but people type ラーメン as "ramen".
   is_silent = first is 'ー' | 'ｰ'
     or unicode.is_punctuation_or_symbol(first)
     or unicode.is_default_ignorable(first)
@@ -151,8 +118,8 @@ fn key_of(grapheme: Str) -> Key {
 }
 
 // Drops the differences that plain keystrokes don't show: case, width, accents on Latin letters,
-// variation selectors, the forms of apostrophe and hyphen, and katakana against hiragana. Other
-// marks stay, so か isn't が.
+// variation selectors, the forms of apostrophe and hyphen, and katakana against hiragana. The rest
+// of a character stays, so か isn't が.
 fn fold(grapheme: Str) -> Text {
   parts = unicode.nfkd(with_plain_letter(grapheme))
   drops_accents = is_latin(first_char(grapheme)) or is_latin(first_char(parts))

@@ -89,7 +89,7 @@ fn check_compounds(table: Table, items: [Item]) {
   check_answer("spaces in a numeral", () => repeated.find("i{" ".repeat(2000)}x") is none)
 }
 
-// Unicode takes a run of half-width marks or of joiners as one character, however long it is.
+// Unicode takes a run of half-width voicing marks or of U+200D as one character, however long.
 fn check_marks() {
   run = 200_000
   check_answer("a run of half-width marks", () => {

@@ -179,7 +179,7 @@ test "an invisible mark doesn't spoil a commonness, or fill a blank line" {
   expect score(text, "da") == Score { complete: 2, rarity: 80, unmatched: 0, leading: 0 }
 }
 
-test "the joiner in a table's emoji stays" {
+test "the U+200D in a table's emoji stays" {
   expect shown(item("👨‍👩‍👧!", "👨‍👩‍👧|! kazoku a"), "kazoku") == "[👨‍👩‍👧]!"
   expect shown(item("👨‍👩‍👧家", "👨‍👩‍👧家 kazoku ie"), "kazoku") == "[👨‍👩‍👧]家"
 }
