@@ -13,7 +13,7 @@ import ./core/entries
 import ./core/lattice { Lattice }
 import ./core/leads { Lead }
 import ./core/pieces { account_for, is_whole, pieces_of }
-import ./core/promises
+import ./core/proofs/own_characters_match { own_characters_match }
 import ./core/routes
 import ./core/scores
 import ./core/steps
@@ -181,7 +181,7 @@ pub fn Item.find(self, query: Str) -> Match? {
     every span in found.highlights { is_whole(characters.split(@text), span) }
   }
 
-  proof promises.own_characters_match(@lattice)
+  proof own_characters_match(@lattice)
   @find_symbols(characters.split(query))
 }
 

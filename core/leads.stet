@@ -8,7 +8,7 @@ import ./routes { Walk }
 import ./scores { Total, starting_total, total_of }
 import ./steps { Position, Step, ends_at, is_match, is_route, is_step }
 
-part lead_proofs
+part proofs/cut_keeps_the_rank
 
 // The first `size` symbols of a query, which are separators. `keys` has each of their keys once.
 pub data Lead { size: Size = 0, keys: List<Key> = [] }

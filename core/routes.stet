@@ -7,7 +7,7 @@ import ./lattice { Lattice }
 import ./scores { Score, Total, exact, total_of }
 import ./steps { Position, Step, ends_at, is_match, is_route, is_step, steps_from }
 
-part route_proofs
+part proofs/best_route_is_found
 
 pub data Route { score: Score, steps: List<Step> }
 

@@ -9,7 +9,7 @@ import ./romaji
 import ./spelling { Written }
 import ./title_kana
 
-part table_proofs
+part proofs/words_keep_their_readings
 
 // The node that follows each node and key.
 type Children = Map<(Size, Key), Size>

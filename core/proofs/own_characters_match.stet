@@ -1,7 +1,7 @@
-// The promises about particular queries, which follow from the claims of `routes.best`. This file
-// is only here for its proofs.
-import ./lattice { Lattice }
-import ./steps { Position, Step, is_match, is_route }
+// Why typing an item's own characters always finds it: they make a match, and `routes.best` misses
+// none.
+import ../lattice { Lattice }
+import ../steps { Position, Step, is_match, is_route }
 
 pub proof fn own_characters_match(lattice: Lattice) {
   claim any route: List<Step> { is_match(lattice, lattice.characters, 0, route) }

@@ -1,9 +1,9 @@
-// Why a full reading never scores below its initials. This file is only here for its proofs.
-import ./characters { Character }
-import ./lattice { Lattice }
-import ./routes
-import ./scores { complete_in, joiners_in, letters_in, marks_in, punctuation_in, total_of }
-import ./steps { Step, is_match, is_route, is_step }
+// Why a full reading never scores below its initials.
+import ../characters { Character }
+import ../lattice { Lattice }
+import ../routes
+import ../scores { complete_in, joiners_in, letters_in, marks_in, punctuation_in, total_of }
+import ../steps { Step, is_match, is_route, is_step }
 
 // `route` is any way to match `full` that shortens nothing. That beats every query with fewer
 // letters, or with as many letters and less punctuation, however it matches, and whatever

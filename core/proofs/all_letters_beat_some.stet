@@ -1,36 +1,8 @@
-// Why typing compounds as their letters only adds matches, and why typing all of the letters beats
-// typing some. This file is only here for its proofs.
-import ./characters { Character, without_separators }
-import ./lattice { Lattice }
-import ./routes
-import ./scores { Total, total_of }
-import ./steps { Step, is_route, is_step }
-
-// `plain` is the same text with the same readings, but none of its characters counts as a compound.
-pub fn compounds_only_add(plain: Lattice, lattice: Lattice, query: [Character]) -> Bool {
-  proved require lattice.adds_compounds_to(plain)
-  claim result
-
-  before = routes.best(plain, query) else return true
-  proof route_is_kept(plain, lattice, query, before.start(), before.steps)
-  after = routes.best(lattice, query) else return false
-  not before.score.beats(after.score)
-}
-
-proof fn route_is_kept(
-  plain: Lattice,
-  lattice: Lattice,
-  query: [Character],
-  start: Int,
-  route: [Step],
-) {
-  require lattice.adds_compounds_to(plain) and is_route(plain, query, start, route)
-  claim is_route(lattice, query, start, route)
-
-  if route.last() is some(last) {
-    route_is_kept(plain, lattice, query, start, route[..route.size - 1])
-  }
-}
+// Why typing all of a compound's letters ranks higher than typing some of them.
+import ../characters { Character, without_separators }
+import ../lattice { Lattice }
+import ../scores { Total, total_of }
+import ../steps { Step, is_route }
 
 // The step enters a compound, but neither as itself nor with as many letters as it has.
 spec fn leaves_letters_off(lattice: Lattice, query: [Character], step: Step) -> Bool {

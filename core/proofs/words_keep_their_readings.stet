@@ -1,4 +1,5 @@
-// What the trie means: a list of readings for each word, which no other word shares.
+// Why each word keeps just the readings that it was given. The trie stands for a list of readings
+// for each word, which no other word shares.
 part of tables
 
 // The readings that have been added for just this word.

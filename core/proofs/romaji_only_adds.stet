@@ -1,11 +1,10 @@
-// Why turning romaji on only adds matches, each of which needs a Latin letter. This file is only
-// here for its proofs.
-import ./characters { Character, has_latin_letter }
-import ./entries { Commonness }
-import ./lattice { Lattice }
-import ./routes
-import ./steps { Step, is_route, is_step }
-import ./tables { Table }
+// Why turning romaji on only adds matches, each of which needs a Latin letter.
+import ../characters { Character, has_latin_letter }
+import ../entries { Commonness }
+import ../lattice { Lattice }
+import ../routes
+import ../steps { Step, is_route, is_step }
+import ../tables { Table }
 
 pub data Addition { word: Text, reading: Text, commonness: Commonness }
 

@@ -1,11 +1,10 @@
-// Why a separator that stands for nothing never raises a score. This file is only here for its
-// proofs.
-import ./characters { Character, without_separators }
-import ./compounds
-import ./lattice { Lattice }
-import ./routes
-import ./scores { exact, total_of }
-import ./steps { Position, Step, ends_at, is_match, is_route, is_step }
+// Why a separator that stands for nothing never raises a score.
+import ../characters { Character, without_separators }
+import ../compounds
+import ../lattice { Lattice }
+import ../routes
+import ../scores { exact, total_of }
+import ../steps { Position, Step, ends_at, is_match, is_route, is_step }
 
 // Whatever `route` scores for "a o i", "aoi" scores at least as well.
 pub fn separators_add_nothing(
