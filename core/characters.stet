@@ -58,6 +58,10 @@ pub spec fn are_in_order(characters: [Character]) -> Bool {
   }
 }
 
+// Stet's lists hold at most 2^48 items, so this is true of every text and query. But a proof's own
+// lists have no limit, so it needs this of one before it can pass it to running code.
+pub spec fn fit_in_a_list(characters: [Character]) -> Bool { characters.size <= 1 << 48 }
+
 // The byte offset doesn't cut through a character.
 pub spec fn is_between(characters: [Character], offset: Int) -> Bool {
   offset == 0 or any character in characters { character.end == offset }

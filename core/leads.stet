@@ -1,6 +1,6 @@
 // The separators at the start of a query. They can be typed anywhere in any text, so each one costs
 // a step at every character. But a text has a use for few of them, and is ranked without the rest.
-import ./characters { Character, Key, without_separators }
+import ./characters { Character, Key, fit_in_a_list, without_separators }
 import ./compounds
 import ./lattice { Lattice }
 import ./reading { only_the_key_counts, spellings_begin_the_reading }
@@ -21,7 +21,8 @@ pub fn Lead.of(query: [Character]) -> Lead {
 }
 
 pub spec fn Lead.begins(self, query: [Character]) -> Bool {
-  @size <= query.size <= 1 << 48  // Every real list fits.
+  @size <= query.size
+    and fit_in_a_list(query)
     and every i in 0..@size { query[i].role == :separator and @keys.has(query[i].key) }
 }
 

@@ -35,17 +35,7 @@ pub fn best(lattice: Lattice, query: [Character]) -> Route? {
       and exact(route.score) == total_of(size, query, route.start(), route.steps)
   }
 
-  // No match is missed, and none is better.
-  claim every start: Int {
-    every other: List<Step> {
-      if is_match(lattice, query, start, other) {
-        result is some(route)
-          and not total_of(size, query, start, other).is_above(exact(route.score))
-      }
-    }
-  }
-
-  // Nor is one that's too long for a list, which a proof may build.
+  // No match is missed and none is better, however many steps it has.
   claim every walk: Walk {
     if is_match(lattice, query, walk.start, walk.steps) {
       result is some(route)
@@ -54,19 +44,6 @@ pub fn best(lattice: Lattice, query: [Character]) -> Route? {
   }
 
   visited = explore(lattice, query)
-  prove every start: Int {
-    every other: List<Step> {
-      if is_match(lattice, query, start, other) {
-        any node in visited {
-          node.at.symbol == query.size
-            and not total_of(size, query, start, other).is_above(exact(node.score))
-        }
-      }
-    }
-  } by {
-    every_route_is_covered(lattice, query, visited, start, other)
-  }
-
   prove every walk: Walk {
     if is_match(lattice, query, walk.start, walk.steps) {
       any node in visited {

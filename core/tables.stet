@@ -1,5 +1,5 @@
 // The user's table of readings, and the search for its words in a text.
-import ./characters { Character, Key }
+import ./characters { Character, Key, fit_in_a_list }
 import ./entries { Commonness, EntryError }
 import ./graphs { Graph }
 import ./kana

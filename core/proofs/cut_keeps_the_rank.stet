@@ -105,8 +105,7 @@ spec fn Lead.is_shared_out(
 }
 
 pub proof fn best_scores_agree(lattice: Lattice, a: [Character], b: [Character]) {
-  require rank_alike(lattice, a, b)
-  require a.size <= 1 << 48 and b.size <= 1 << 48  // Every real list fits.
+  require rank_alike(lattice, a, b) and fit_in_a_list(a) and fit_in_a_list(b)
   claim if routes.best(lattice, a) returns first and routes.best(lattice, b) returns second {
     first?.score == second?.score
   }
@@ -146,7 +145,7 @@ proof fn route_can_be_padded(
   start: Int,
   route: [Step],
 ) {
-  require query.size <= 1 << 48
+  require fit_in_a_list(query)
     and are_separators(query, 0, cut)
     and is_route(lattice, query[cut..], start, route)
 
@@ -337,7 +336,8 @@ proof fn step_can_move(
 
   require is_step(lattice, query, step)
     and symbol < other.size
-    and symbol <= end <= other.size <= 1 << 48
+    and symbol <= end <= other.size
+    and fit_in_a_list(other)
   require (step.kind is not none or symbol > 0) and not step.types_letters(lattice, query)
   require other[symbol..end] == typed or are_one_key(other[symbol..end], typed)
   require reaches(lattice, other, step.start.character, symbol, total)
@@ -380,7 +380,7 @@ proof fn letters_can_be_padded(
   step: Step,
   total: Total,
 ) {
-  require query.size <= 1 << 48 and are_separators(query, 0, cut)
+  require fit_in_a_list(query) and are_separators(query, 0, cut)
 
   spec rest = query[cut..]
   spec at = step.start.character

@@ -1,5 +1,5 @@
 // Why a separator that stands for nothing never raises a score.
-import ../characters { Character, without_separators }
+import ../characters { Character, fit_in_a_list, without_separators }
 import ../compounds
 import ../lattice { Lattice }
 import ../routes
@@ -26,8 +26,7 @@ pub fn separators_add_nothing(
 }
 
 proof fn best_is_no_worse(lattice: Lattice, query: [Character], start: Int, route: [Step]) {
-  require is_match(lattice, query, start, route)
-  require query.size <= 1 << 48 and route.size <= 1 << 48  // Every real list fits.
+  require is_match(lattice, query, start, route) and fit_in_a_list(query)
   claim if routes.best(lattice, query) returns best {
     best is some(found)
       and not total_of(lattice.characters.size, query, start, route).is_above(exact(found.score))

@@ -53,7 +53,7 @@ spec fn Table.places(self, text: [Character], start: Int, limit: Int, placed: Pl
 }
 
 pub proof fn romaji_moves_no_reading(off: Table, on: Table, text: [Character]) {
-  require on.adds_romaji_to(off) and text.size <= 1 << 48  // Every real list fits.
+  require on.adds_romaji_to(off) and fit_in_a_list(text)
   claim every start in 0..text.size {
     every placed: Placed {
       off.places(text, start, text.size, placed)
