@@ -12,6 +12,7 @@ import ./core/characters { Character, are_in_order }
 import ./core/entries
 import ./core/lattice { Lattice }
 import ./core/leads { Lead }
+import ./core/matches { points_at_what_matched }
 import ./core/pieces { account_for, is_whole, pieces_of }
 import ./core/proofs/own_characters_match { own_characters_match }
 import ./core/routes
@@ -25,6 +26,7 @@ pub type Commonness = entries.Commonness
 pub type EntryError = entries.EntryError
 pub type LineError = table_lines.LineError
 pub type LineProblem = table_lines.LineProblem
+pub type Match = matches.Match
 pub type Score = scores.Score
 pub type Piece = pieces.Piece
 pub type Kind = steps.Kind
@@ -34,14 +36,6 @@ pub type Span = pieces.Span
 pub type Item { pub readonly text: Text, lattice: Lattice }
   claim @lattice.characters == characters.split(@text)
   claim are_in_order(@lattice.characters)
-
-pub data Match {
-  score: Score,
-  // What each part of the query stands for. Their query spans cover the query, in order.
-  pieces: List<Piece>,
-  // The matched parts of the item's text, in order, with neighbors joined.
-  highlights: List<Span>,
-}
 
 // `index` is the item's position in the list that was searched.
 pub data Hit { index: Size, found: Match }
@@ -88,18 +82,37 @@ pub fn search(items: [Item], query: Str, limit: Size? = none) -> List<Hit> {
     }
   }
 
-  claim if limit is none {
-    every index, item in items {
-      item.find(query) is none or any hit in result { hit.index == index }
+  symbols = characters.split(query)
+  lead = Lead.worth_cutting(symbols, items.size, limit)
+  var hits = draft_hits(items, symbols, lead)
+  hits.sort_with((a, b) => a.found.score.beats(b.found.score))
+  if limit is some(count) { hits.truncate(count) }
+  finish_hits(edit hits, items, symbols, lead)
+  hits
+}
+
+// Returns a hit for each item that matches, in the items' order. A draft has the right score, and
+// may be quicker to find than the whole match.
+fn draft_hits(items: [Item], query: [Character], lead: Lead) -> List<Hit> {
+  proved require are_in_order(query) and lead.begins(query)
+  claim every hit in result {
+    hit.index < items.size and lead.draft(items[hit.index].lattice, query) == hit.found
+  }
+
+  claim every i in 0..result.size {
+    every j in 0..i { result[j].index < result[i].index }
+  }
+
+  claim every index, item in items {
+    if matches.best(item.lattice, query) is some(found) {
+      any hit in result { hit.index == index and hit.found.score == found.score }
     }
   }
 
-  symbols = characters.split(query)
-  lead = lead_worth_cutting(symbols, items.size, limit)
   var hits = List<Hit>()
   for index, item in items {
     invariant every hit in hits {
-      hit.index < index and items[hit.index].find_to_rank(symbols, lead) == hit.found
+      hit.index < index and lead.draft(items[hit.index].lattice, query) == hit.found
     }
 
     invariant every i in 0..hits.size {
@@ -107,46 +120,31 @@ pub fn search(items: [Item], query: Str, limit: Size? = none) -> List<Hit> {
     }
 
     invariant every i in 0..index {
-      items[i].find_to_rank(symbols, lead) is none or any hit in hits { hit.index == i }
+      lead.draft(items[i].lattice, query) is none or any hit in hits { hit.index == i }
     }
 
-    if item.find_to_rank(symbols, lead) is some(found) { hits.push(Hit { index, found }) }
-  }
-
-  hits.sort_with((a, b) => a.found.score.beats(b.found.score))
-  if limit is some(count) { hits.truncate(count) }
-
-  // Only the hits that are left need a piece for every separator.
-  spec ranked = hits
-  for i in 0..hits.size {
-    invariant hits.size == ranked.size and every j in 0..hits.size {
-      hits[j].index == ranked[j].index and hits[j].found.score == ranked[j].found.score
-    }
-
-    invariant every j in 0..i { items[hits[j].index].find_symbols(symbols) == hits[j].found }
-    invariant every j in i..hits.size { hits[j] == ranked[j] }
-
-    item = items[hits[i].index]
-    if lead.spare(item.lattice, symbols) > 0 {
-      hits[i].found = item.find_symbols(symbols) else panic("spare separators rule no match out")
-    }
+    if lead.draft(item.lattice, query) is some(found) { hits.push(Hit { index, found }) }
   }
 
   hits
 }
 
-// Cutting the lead means searching each hit twice. That pays if the limit leaves most items out, or
-// if the lead is long and the rest of the query may rule items out. Otherwise the result is empty.
-fn lead_worth_cutting(query: [Character], item_count: Size, limit: Size?) -> Lead {
-  claim result.begins(query)
+// Turns each hit's draft into its item's whole match.
+fn finish_hits(edit hits: List<Hit>, items: [Item], query: [Character], lead: Lead) {
+  proved require are_in_order(query) and lead.begins(query)
+  proved require every hit in hits {
+    hit.index < items.size and lead.draft(items[hit.index].lattice, query) == hit.found
+  }
 
-  lead = Lead.of(query)
-  keeps_few = limit is some(count) and count <= item_count / 2
-  if keeps_few or long_lead <= lead.size < query.size { lead } else { Lead {} }
+  spec drafts = old hits
+  claim hits.size == drafts.size and every i in 0..hits.size {
+    hits[i].index == drafts[i].index and hits[i].found.score == drafts[i].found.score
+  }
+
+  claim every hit in hits { matches.best(items[hit.index].lattice, query) == hit.found }
+
+  for edit hit in hits { lead.finish(edit hit.found, items[hit.index].lattice, query) }
 }
-
-// With this many separators, cutting breaks even on a query that two thirds of the items match.
-const long_lead = 4
 
 spec fn Hit.outranks(self, index: Int, score: Score) -> Bool {
   @found.score.beats(score) or (@found.score == score and @index < index)
@@ -172,7 +170,7 @@ pub fn Item.find(self, query: Str) -> Match? {
 
   claim if query == @text { result is not none }
   claim if result is some(found) { account_for(found.pieces, query.size) }
-  claim if result is some(found) { @points_at_what_matched(symbols, found) }
+  claim if result is some(found) { points_at_what_matched(@lattice, symbols, found) }
   claim if result is some(found) {
     every piece in found.pieces { is_whole(symbols, piece.query) }
   }
@@ -182,46 +180,19 @@ pub fn Item.find(self, query: Str) -> Match? {
   }
 
   proof own_characters_match(@lattice)
-  @find_symbols(characters.split(query))
-}
-
-// The match has the right score, but its pieces leave out the lead's spare separators.
-fn Item.find_to_rank(self, query: [Character], lead: Lead) -> Match? {
-  proved require are_in_order(query) and lead.begins(query)
-  claim if @find_symbols(query) returns whole { result?.score == whole?.score }
-
-  rest = query[lead.spare(@lattice, query)..]
-  proof leads.best_scores_agree(@lattice, query, rest)
-  @find_symbols(rest)
-}
-
-fn Item.find_symbols(self, query: [Character]) -> Match? {
-  proved require are_in_order(query)
-  claim if result is some(found) { @points_at_what_matched(query, found) }
-
-  route = try routes.best(@lattice, query)
-  matched = pieces.of_steps(route.steps, @lattice.characters, query)
-  proof pieces.pieces_are_true(@lattice, query, route.start(), route.steps)
-  Match { score: route.score, highlights: pieces.highlights(matched), pieces: matched }
-}
-
-spec fn Item.points_at_what_matched(self, query: [Character], found: Match) -> Bool {
-  (every piece in found.pieces { pieces.types_its_text(@lattice, query, piece) })
-    and pieces.skip_no_letter(found.pieces, @lattice.characters)
-    and pieces.cover_the_same(found.highlights, found.pieces)
-    and pieces.are_apart(found.highlights)
-    and (found.highlights.size > 0 or every symbol in query { symbol.role == :separator })
+  matches.best(@lattice, characters.split(query))
 }
 
 // Returns the text with `before` and `after` around each highlight of one of its matches. Nothing
 // is escaped, so for HTML, build the markup from the highlights yourself.
 pub fn Item.marked(self, found: Match, before: Str = "[", after: Str = "]") -> Text {
   spec last_end = found.highlights.last()?.end else 0
-  claim result.bytes == with_marks(@text, found.highlights, before, after) + @text.bytes[last_end..]
+  claim result.bytes
+    == marked_so_far(@text, found.highlights, before, after) + @text.bytes[last_end..]
 
   var marked = "", done = 0
   for i, span in found.highlights {
-    invariant marked.bytes == with_marks(@text, found.highlights[..i], before, after)
+    invariant marked.bytes == marked_so_far(@text, found.highlights[..i], before, after)
     invariant done == (found.highlights[..i].last()?.end else 0)
 
     marked.add("{@text[done..span.start]}{before}{@text[span.start..span.end]}{after}")
@@ -231,11 +202,11 @@ pub fn Item.marked(self, found: Match, before: Str = "[", after: Str = "]") -> T
   marked + @text[done..]
 }
 
-// The text up to the end of the last span, with marks around each span.
-spec fn with_marks(text: [u8], spans: [Span], before: [u8], after: [u8]) -> [u8] {
+// The text up to the end of the last span, with `before` and `after` around each span.
+spec fn marked_so_far(text: [u8], spans: [Span], before: [u8], after: [u8]) -> [u8] {
   last = spans.last() else return []
   earlier = spans[..spans.size - 1]
   plain = text.slice(earlier.last()?.end else 0, last.start) else return []
   lit = text.slice(last.start, last.end) else return []
-  with_marks(text, earlier, before, after) + plain + before + lit + after
+  marked_so_far(text, earlier, before, after) + plain + before + lit + after
 }

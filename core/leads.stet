@@ -1,8 +1,9 @@
 // The separators at the start of a query. They can be typed anywhere in any text, so each one costs
 // a step at every character. But a text has a use for few of them, and is ranked without the rest.
-import ./characters { Character, Key, fit_in_a_list, without_separators }
+import ./characters { Character, Key, are_in_order, fit_in_a_list, without_separators }
 import ./compounds
 import ./lattice { Lattice }
+import ./matches { Match }
 import ./reading { only_the_key_counts, spellings_begin_the_reading }
 import ./routes { Walk }
 import ./scores { Total, starting_total, total_of }
@@ -13,7 +14,21 @@ part proofs/cut_keeps_the_rank
 // The first `size` symbols of a query, which are separators. `keys` has each of their keys once.
 pub data Lead { size: Size = 0, keys: List<Key> = [] }
 
-pub fn Lead.of(query: [Character]) -> Lead {
+// Cutting a lead means matching each hit twice, for its draft and to finish it. That pays if the
+// limit leaves most items out, or if the lead is long and the rest of the query may rule items out.
+// Otherwise this returns a lead of no separators, so each draft is already the whole match.
+pub fn Lead.worth_cutting(query: [Character], item_count: Size, limit: Size?) -> Lead {
+  claim result.begins(query)
+
+  lead = Lead.of(query)
+  keeps_few = limit is some(count) and count <= item_count / 2
+  if keeps_few or long_lead <= lead.size < query.size { lead } else { Lead {} }
+}
+
+// With this many separators, cutting breaks even on a query that two thirds of the items match.
+const long_lead = 4
+
+fn Lead.of(query: [Character]) -> Lead {
   claim result.begins(query)
 
   size = query.find_where(symbol => symbol.role != :separator) else query.size
@@ -26,9 +41,28 @@ pub spec fn Lead.begins(self, query: [Character]) -> Bool {
     and every i in 0..@size { query[i].role == :separator and @keys.has(query[i].key) }
 }
 
+// Returns a match with the whole query's score, whose pieces leave out the spare separators.
+pub fn Lead.draft(self, lattice: Lattice, query: [Character]) -> Match? {
+  proved require are_in_order(query) and are_in_order(lattice.characters) and @begins(query)
+  claim if matches.best(lattice, query) returns whole { result?.score == whole?.score }
+
+  rest = query[@spare(lattice, query)..]
+  proof best_scores_agree(lattice, query, rest)
+  matches.best(lattice, rest)
+}
+
+// Turns a draft into the whole query's match, which has a piece for every separator.
+pub fn Lead.finish(self, edit draft: Match, lattice: Lattice, query: [Character]) {
+  proved require are_in_order(query) and are_in_order(lattice.characters) and @begins(query)
+
+  if @spare(lattice, query) > 0 {
+    draft = matches.best(lattice, query) else panic("spare separators rule no match out")
+  }
+}
+
 // Returns how many symbols can be cut from the start of the query without changing its best score.
 // Going back through the text, each character keeps the last separator left that it could match.
-pub fn Lead.spare(self, lattice: Lattice, query: [Character]) -> Size {
+fn Lead.spare(self, lattice: Lattice, query: [Character]) -> Size {
   proved require @begins(query)
   claim result <= query.size and rank_alike(lattice, query, query[result..])
 

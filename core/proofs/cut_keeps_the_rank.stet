@@ -4,7 +4,7 @@
 part of leads
 
 // Each query can match with as good a score as any match of the other.
-pub spec fn rank_alike(lattice: Lattice, a: [Character], b: [Character]) -> Bool {
+spec fn rank_alike(lattice: Lattice, a: [Character], b: [Character]) -> Bool {
   does_as_well(lattice, a, b) and does_as_well(lattice, b, a)
 }
 
@@ -104,7 +104,7 @@ spec fn Lead.is_shared_out(
     }
 }
 
-pub proof fn best_scores_agree(lattice: Lattice, a: [Character], b: [Character]) {
+proof fn best_scores_agree(lattice: Lattice, a: [Character], b: [Character]) {
   require rank_alike(lattice, a, b) and fit_in_a_list(a) and fit_in_a_list(b)
   claim if routes.best(lattice, a) returns first and routes.best(lattice, b) returns second {
     first?.score == second?.score
