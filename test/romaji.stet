@@ -1,4 +1,4 @@
-// Times romaji on very long syllables and on large collections, against the limits in README.md.
+// Times romaji on very long syllables and on large collections, against the limits in NOTES.md.
 import random { Rng }
 import readings { Item, Table }
 import ./timing { best_of_three }
