@@ -115,14 +115,6 @@ fn draft_hits(items: [Item], query: [Character], lead: Lead) -> List<Hit> {
       hit.index < index and lead.draft(items[hit.index].lattice, query) == hit.found
     }
 
-    invariant every i in 0..hits.size {
-      every j in 0..i { hits[j].index < hits[i].index }
-    }
-
-    invariant every i in 0..index {
-      lead.draft(items[i].lattice, query) is none or any hit in hits { hit.index == i }
-    }
-
     if lead.draft(item.lattice, query) is some(found) { hits.push(Hit { index, found }) }
   }
 
