@@ -66,9 +66,9 @@ fn parts_of(word: Str, syllable_count: Size) -> List<List<Key>> {
 // A table is read as if it had no invisible marks that stand by themselves. One that's part of
 // another character, such as the U+200D in an emoji, stays.
 //
-// `parse` applies this to every entry, since a caller of `Table.add` may pass any text. A table's
-// line has to have it applied before that too, or a mark could hide a #, a % or a blank line. That
-// can't take the place of `parse`'s turn, since it isn't yet known which bars divide a word.
+// `parse` drops them from every entry, since a caller of `Table.add` may pass any text. table_lines
+// also drops them from each line first, or one could hide a #, a % or a blank line. That still
+// leaves a U+200D after a word's bar for `parse`, since a line is only divided at its spaces.
 pub fn without_invisible(text: Str) -> Text {
   var visible = "", start = 0
   for character in characters.split(text) {
